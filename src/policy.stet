@@ -1,0 +1,18 @@
+// The timings and counts that every machine in an office shares.
+
+pub type Interval = Duration where it > 0s
+pub type Attempts = Int where it >= 1
+
+pub data Policy {
+  idle_after: Interval = 10m,      // from the last use until the machine wants to sleep
+  linger: Interval = 1m,           // how long it stays up after being woken for nothing
+  resume_time: Interval = 5s,      // from a wake packet until the machine can answer
+  handover_retry: Interval = 15s,  // between tries at finding a successor
+  hello_every: Interval = 5m,      // between an awake machine's announcements
+  probe_every: Interval = 1m,      // between rounds of random probes
+  check_every: Interval = 6h,      // the longest that a machine sleeps without a wake-up check
+  overdue_after: Interval = 15m,   // how far past its expected waking time it's checked
+  reply_wait: Interval = 3s,       // how long each probe or wake attempt waits for an answer
+  probe_attempts: Attempts = 8,
+  wake_attempts: Attempts = 10,
+}
