@@ -1,0 +1,25 @@
+// What machines say to each other. Any packet may be lost, late or repeated.
+
+pub type MachineId = Size
+
+// A machine numbers everything that it says about itself, so that old news can be told from new.
+pub type Stamp = Int
+
+// What a machine leaves with its neighbors before it sleeps. Times count from the start of the run.
+pub data Note { services: List<Text>, left_at: Duration, wakes_at: Duration? }
+
+// The job of watching over one sleep of one machine.
+pub data Duty {
+  machine: MachineId,
+  stamp: Stamp,
+  note: Frozen<Note>?,  // none if the machine fell silent, and no note reached its finder
+  term: Int = 0,        // goes up at each handover
+}
+
+pub table WakeReason | label: Str {
+  request            | "request"
+  routine            | "routine check"
+  overdue            | "overdue"
+  silent             | "fell silent"
+  second_chance      | "thought gone"
+}

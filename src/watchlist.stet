@@ -1,0 +1,109 @@
+// The sleepers that one machine watches over, and the wake attempts for each.
+import ./messages { Duty, MachineId, Stamp, WakeReason }
+import ./policy { Policy }
+import ./series { Progress, Series }
+
+// Every watch has a series of wake attempts, which is scheduled for the next wake-up check.
+pub data Watch { duty: Duty, series: Series, reason: WakeReason }
+
+pub type Watchlist { pub readonly watches: Map<MachineId, Watch> }
+  claim every machine, watch in @watches { watch.duty.machine == machine }
+
+pub type Meeting = no_conflict | stay | give_way
+
+pub fn Watchlist.new() -> Watchlist { Watchlist { watches: Map() } }
+
+// The time of a check follows from the note alone, so a handover can't postpone it.
+fn plan_check(duty: Duty, policy: Policy) -> (Duration, WakeReason) {
+  note = duty.note else return (0s, :silent)
+  routine = note.left_at + policy.check_every
+  if note.wakes_at is some(expected) and expected + policy.overdue_after <= routine {
+    return (expected + policy.overdue_after, :overdue)
+  }
+
+  (routine, :routine)
+}
+
+// Says whether `watcher` stays and `rival` gives way, when both watch one sleeper. A successor has
+// to outrank the watcher that it relieved, or a late packet from that one would make it give way to
+// a machine that's now asleep.
+pub fn outranks(watcher: MachineId, duty: Duty, rival: MachineId, rival_duty: Duty) -> Bool {
+  if duty.stamp != rival_duty.stamp { return duty.stamp > rival_duty.stamp }
+  if duty.term != rival_duty.term { return duty.term > rival_duty.term }
+  watcher < rival
+}
+
+// Says whether the list has this duty, or a later one for the same machine.
+pub spec fn Watchlist.covers(self, duty: Duty) -> Bool {
+  @watches.get(duty.machine) is some(watch)
+    and (watch.duty.stamp > duty.stamp
+      or (watch.duty.stamp == duty.stamp and watch.duty.term >= duty.term))
+}
+
+pub fn Watchlist.take_on(edit self, duty: Duty, policy: Policy) {
+  claim @covers(duty)
+
+  if edit @watches.get(duty.machine) is some(watch) and watch.duty.stamp >= duty.stamp {
+    if watch.duty.stamp == duty.stamp { watch.duty.term = max(watch.duty.term, duty.term) }
+    return
+  }
+
+  (start, reason) = plan_check(duty, policy)
+  @watches[duty.machine] = Watch { duty, series: Series.starting_at(start), reason }
+}
+
+// Ends the watch over any sleep from before `stamp`, since the machine has been awake since then.
+pub fn Watchlist.release_before(edit self, machine: MachineId, stamp: Stamp) {
+  if @watches.get(machine) is some(watch) and watch.duty.stamp < stamp {
+    @watches.swap_remove(machine)
+  }
+}
+
+// Settles who keeps a sleeper, when this list's `owner` hears that `rival` is watching it too.
+pub fn Watchlist.meet(edit self, owner: MachineId, rival: MachineId, rival_duty: Duty) -> Meeting {
+  watch = @watches.get(rival_duty.machine) else return :no_conflict
+  if outranks(owner, watch.duty, rival, rival_duty) { return :stay }
+
+  @watches.swap_remove(rival_duty.machine)
+  :give_way
+}
+
+pub fn Watchlist.wake_on_demand(edit self, machine: MachineId, now: Duration) {
+  edit watch = @watches.get(machine) else return
+  watch.series.start_now(now)
+  watch.reason = :request
+}
+
+// Takes the next step in a sleeper's wake attempts. If they have all failed, the watch ends.
+pub fn Watchlist.try_waking(
+  edit self,
+  machine: MachineId,
+  now: Duration,
+  policy: Policy,
+) -> Progress {
+  edit watch = @watches.get(machine) else return :wait
+  progress = watch.series.advance(now, policy.wake_attempts, policy.reply_wait)
+  if progress == :failed { @watches.swap_remove(machine) }
+  progress
+}
+
+pub fn Watchlist.duties(self) -> List<Duty> { @watches.map((_, watch) => watch.duty) }
+
+// Two watchers of one sleeper always agree, whatever their lists hold. Each hears the other's duty,
+// and exactly one of them is left watching. This is only here to be proved.
+pub fn exactly_one_stays(
+  first_owner: MachineId,
+  take first: Watchlist,
+  second_owner: MachineId,
+  take second: Watchlist,
+  sleeper: MachineId,
+) -> Bool {
+  require first_owner != second_owner, first.watches.has(sleeper), second.watches.has(sleeper)
+  claim result
+
+  first_duty = first.watches[sleeper].duty
+  second_duty = second.watches[sleeper].duty
+  _ = first.meet(first_owner, second_owner, second_duty)
+  _ = second.meet(second_owner, first_owner, first_duty)
+  first.watches.has(sleeper) != second.watches.has(sleeper)
+}
