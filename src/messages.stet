@@ -23,3 +23,19 @@ pub table WakeReason | label: Str {
   silent             | "fell silent"
   second_chance      | "thought gone"
 }
+
+// A drowsy machine's sleepers, with the machine itself among them.
+pub data Offer { stamp: Stamp, duties: List<Duty> }
+
+pub type Message =
+  | awake(Stamp)
+  | watching(List<Duty>)
+  | seeking  // I want to sleep. Who can take over?
+  | willing
+  | offer(Offer)
+  | accepted(Stamp)
+  | goodnight(Stamp, Frozen<Note>)
+
+pub type Destination = everyone | machine(MachineId)
+
+pub type Action = send(Destination, Message)

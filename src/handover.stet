@@ -1,0 +1,68 @@
+// Going to sleep. A drowsy machine asks who is willing, offers its sleepers and its own note to the
+// first that answers, and sleeps once that offer is accepted. If anything is lost, it asks again.
+part of node
+
+fn Node.is_drowsy(self, now: Duration) -> Bool { not @is_in_use and now >= @drowsy_at }
+
+// Of two drowsy machines, the first in the office stays up for the other.
+fn Node.would_relieve(self, neighbor: MachineId, now: Duration) -> Bool {
+  not @is_drowsy(now) or @id < neighbor
+}
+
+pub proof fn one_of_two_drowsy_machines_stays_up(first: Node, second: Node, now: Duration) {
+  require first.id != second.id, first.is_drowsy(now), second.is_drowsy(now)
+
+  claim first.would_relieve(second.id, now) != second.would_relieve(first.id, now)
+}
+
+fn Node.seek_successor(edit self, now: Duration) -> List<Action> {
+  @next_seek = now + @policy.handover_retry
+  var actions = List<Action>()
+
+  // The last offer may have been accepted, with only the answer lost.
+  if @handover is not none { actions.push(:send(:everyone, @say_awake())) }
+  actions.push(:send(:everyone, :seeking))
+  actions
+}
+
+fn Node.make_offer(edit self, now: Duration, successor: MachineId) -> List<Action> {
+  proved require @power is :awake
+
+  if not @is_drowsy(now) or @handover is not none { return [] }
+
+  @stamp += 1
+  note = Frozen.of(Note { services: @services, left_at: now, wakes_at: @expected_use })
+  own_duty = Duty { machine: @id, stamp: @stamp, note }
+  offer = Offer { stamp: @stamp, duties: @watchlist.duties() + [own_duty] }
+  @handover = Handover { successor, offer, note }
+  @next_seek = now + @policy.handover_retry
+  [:send(:machine(successor), :offer(offer))]
+}
+
+fn Node.consider_offer(edit self, now: Duration, sender: MachineId, offer: Offer) -> List<Action> {
+  proved require @power is :awake
+
+  if not @would_relieve(sender, now) { return [] }
+
+  @handover = none
+  for duty in offer.duties { @inherit(duty) }
+  @hello(now) + [:send(:machine(sender), :accepted(offer.stamp))]
+}
+
+// A duty needs no watcher if its machine is known to have been awake since.
+fn Node.inherit(edit self, duty: Duty) {
+  proved require @power is :awake and @handover is none
+
+  if duty.machine == @id or @directory.is_stale(duty.machine, duty.stamp) { return }
+  @directory.record(duty.machine, duty.stamp, :asleep(duty.note))
+  @watchlist.take_on(Duty { ..duty, term: duty.term + 1 }, @policy)
+}
+
+fn Node.sleep_if_relieved(edit self, sender: MachineId, stamp: Stamp) -> List<Action> {
+  open = @handover else return []
+  if sender != open.successor or stamp != open.offer.stamp { return [] }
+
+  note = open.note
+  @shut_down(:asleep)
+  [:send(:everyone, :goodnight(stamp, note))]
+}

@@ -1,0 +1,182 @@
+// The rules that each machine follows. A node uses no clock and no network: `step` takes the time
+// and one input, and returns what to send.
+part handover
+
+import ./directory { Directory, Presumed }
+import ./messages { Action, Duty, MachineId, Message, Note, Offer, Stamp }
+import ./policy { Policy }
+import ./watchlist { Watchlist }
+
+pub type Power = awake | asleep | crashed
+
+pub type Input =
+  | tick  // the time that `alarm` gave has come
+  | packet(sender: MachineId, Message)
+  | user_arrived
+  | user_left(expected_back: Duration?)
+  | crash
+  | restart
+
+// An offer that's waiting for its answer.
+pub data Handover { successor: MachineId, offer: Offer, note: Frozen<Note> }
+
+pub type Node {
+  pub readonly id: MachineId,
+  policy: Policy,
+  services: List<Text>,
+  pub readonly power: Power = :awake,
+  pub readonly stamp: Stamp = 0,
+  pub readonly is_in_use: Bool = false,
+  expected_use: Duration? = none,
+  pub readonly directory: Directory,
+  pub readonly watchlist: Watchlist,
+  pub readonly handover: Handover? = none,
+  drowsy_at: Duration,
+  next_seek: Duration = 0s,
+  next_hello: Duration = 0s,
+}
+  // A machine never sleeps while someone is using it.
+  claim if @is_in_use { @power is not :asleep and @handover is none }
+
+  // Only an awake machine has sleepers.
+  claim if @power is not :awake { @watchlist.watches.is_empty() and @handover is none }
+
+  // An open offer holds every sleeper that the machine has now. So whatever adds a sleeper has to
+  // withdraw the offer first.
+  claim if @handover is some(open) {
+    every _, watch in @watchlist.watches { open.offer.duties.has(watch.duty) }
+  }
+
+pub fn Node.new(id: MachineId, machine_count: Size, services: [Text], policy: Policy) -> Node {
+  Node {
+    id,
+    policy,
+    services,
+    directory: Directory.new(machine_count),
+    watchlist: Watchlist.new(),
+    drowsy_at: policy.idle_after,
+  }
+}
+
+pub fn Node.step(edit self, now: Duration, input: Input) -> List<Action> {
+  match input {
+    :tick => @tick(now)
+    :packet(sender, message) => if @power is :awake { @receive(now, sender, message) } else { [] }
+    :user_arrived => {
+      if @power is :asleep { @power = :awake }
+      @handover = none
+      @is_in_use = true
+      if @power is :awake { @hello(now) } else { [] }
+    }
+    :user_left(expected_back) => {
+      if @is_in_use { @stay_up_until(now + @policy.idle_after) }
+      @is_in_use = false
+      @expected_use = expected_back
+      []
+    }
+    :crash => {
+      @shut_down(:crashed)
+      []
+    }
+    :restart => {
+      if @power is not :crashed { return [] }
+      @power = :awake
+      @stay_up_until(now + @policy.idle_after)
+      @hello(now)
+    }
+  }
+}
+
+fn Node.receive(edit self, now: Duration, sender: MachineId, message: Message) -> List<Action> {
+  proved require @power is :awake
+
+  match message {
+    :awake(stamp) => @learn(sender, stamp, :awake)
+    :goodnight(stamp, note) => @learn(sender, stamp, :asleep(note))
+    :watching(duties) => return @hear_watcher(sender, duties)
+    :seeking => if @would_relieve(sender, now) { return [:send(:machine(sender), :willing)] }
+    :willing => return @make_offer(now, sender)
+    :offer(offer) => return @consider_offer(now, sender, offer)
+    :accepted(stamp) => return @sleep_if_relieved(sender, stamp)
+  }
+
+  []
+}
+
+type Task = hello | seek
+data Alarm { at: Duration, task: Task }
+
+fn sooner(first: Alarm, second: Alarm) -> Alarm {
+  if second.at < first.at { second } else { first }
+}
+
+fn Node.next_task(self) -> Alarm? {
+  if @power is not :awake { return none }
+
+  var next = Alarm { at: @next_hello, task: :hello }
+  if not @is_in_use {
+    next = sooner(next, Alarm { at: max(@drowsy_at, @next_seek), task: :seek })
+  }
+
+  next
+}
+
+// Returns when the node next needs a tick, which may be at once. Each tick does one task.
+pub fn Node.alarm(self) -> Duration? { @next_task()?.at }
+
+fn Node.tick(edit self, now: Duration) -> List<Action> {
+  next = @next_task() else return []
+  if now < next.at { return [] }
+
+  match next.task {
+    :hello => @hello(now)
+    :seek => @seek_successor(now)
+  }
+}
+
+fn Node.stay_up_until(edit self, time: Duration) { @drowsy_at = max(@drowsy_at, time) }
+
+fn Node.shut_down(edit self, power: Power) {
+  proved require power is :crashed or not @is_in_use
+
+  @handover = none
+  @watchlist = Watchlist.new()
+  @power = power
+}
+
+// Returns a message that overrules all that has been said of this machine. That includes the note
+// in an open offer, so the offer is withdrawn.
+fn Node.say_awake(edit self) -> Message {
+  @handover = none
+  @stamp += 1
+  @directory.record(@id, @stamp, :awake)
+  :awake(@stamp)
+}
+
+// Tells everyone that this machine is awake, and whom it's watching.
+fn Node.hello(edit self, now: Duration) -> List<Action> {
+  @next_hello = now + @policy.hello_every
+  var actions: List<Action> = [:send(:everyone, @say_awake())]
+  duties = @watchlist.duties()
+  if not duties.is_empty() { actions.push(:send(:everyone, :watching(duties))) }
+  actions
+}
+
+fn Node.learn(edit self, machine: MachineId, stamp: Stamp, state: Presumed) {
+  if machine == @id { return }
+  @directory.record(machine, stamp, state)
+  @watchlist.release_before(machine, stamp)
+}
+
+// Where both machines watch a sleeper, the one that stays says so, in case the other hasn't heard.
+fn Node.hear_watcher(edit self, rival: MachineId, duties: [Duty]) -> List<Action> {
+  var kept = List<Duty>()
+  for duty in duties {
+    @learn(duty.machine, duty.stamp, :asleep(duty.note))
+    if @watchlist.meet(@id, rival, duty) == :stay {
+      kept.push(@watchlist.watches[duty.machine].duty)
+    }
+  }
+
+  if kept.is_empty() { [] } else { [:send(:machine(rival), :watching(kept))] }
+}

@@ -1,0 +1,115 @@
+// Machine 0 is ann, 1 is bob and 2 is cy. Each test carries the packets by hand.
+import ./messages { Destination }
+
+fn machine(id: MachineId) -> Node { Node.new(id, 3, ["ssh"], Policy {}) }
+
+fn busy_machine(id: MachineId) -> Node {
+  var node = machine(id)
+  _ = node.step(0s, :user_arrived)
+  node
+}
+
+// Gives the node every packet in `actions` that's meant for it, and returns its answers.
+fn Node.hear(edit self, now: Duration, sender: MachineId, actions: [Action]) -> List<Action> {
+  var answers = List<Action>()
+  for action in actions {
+    if action is :send(to, message) and (to == :everyone or to == :machine(@id)) {
+      answers.append(@step(now, :packet(sender, message)))
+    }
+  }
+
+  answers
+}
+
+fn Node.run_due_tasks(edit self, now: Duration) -> List<Action> {
+  var actions = List<Action>()
+  while @alarm() is some(at) and at <= now { actions.append(@step(now, :tick)) }
+  actions
+}
+
+fn Node.offer_to(edit self, successor: MachineId, now: Duration) -> List<Action> {
+  @step(now, :packet(successor, :willing))
+}
+
+fn Node.sleepers(self) -> List<MachineId> { @watchlist.watches.keys().sorted() }
+
+fn Node.presumes(self, other: MachineId) -> Presumed { @directory.entries[other].state }
+
+// Plays a whole handover with nothing lost.
+fn hand_over(edit drowsy: Node, edit successor: Node, now: Duration) {
+  seeking = drowsy.run_due_tasks(now)
+  offer = drowsy.hear(now, successor.id, successor.hear(now, drowsy.id, seeking))
+  goodnight = drowsy.hear(now, successor.id, successor.hear(now, drowsy.id, offer))
+  _ = successor.hear(now, drowsy.id, goodnight)
+}
+
+test "an idle machine leaves its services and waking time with a neighbor, and sleeps" {
+  var ann = machine(0), bob = busy_machine(1)
+  _ = ann.step(0s, :user_left(9h))
+  hand_over(edit ann, edit bob, 10m - 1s)
+  expect ann.power == :awake
+
+  hand_over(edit ann, edit bob, 10m)
+  expect ann.power == :asleep and bob.sleepers() == [0]
+  expect bob.presumes(0)
+    == :asleep(Frozen.of(Note { services: ["ssh"], left_at: 10m, wakes_at: 9h }))
+
+  _ = bob.hear(9h, 0, ann.step(9h, :user_arrived))
+  expect ann.power == :awake and bob.sleepers() == [] and bob.presumes(0) == :awake
+}
+
+test "a watcher passes its sleepers on, and the last machine stays up" {
+  var ann = machine(0), bob = machine(1), cy = machine(2)
+  hand_over(edit cy, edit bob, 1h)
+  hand_over(edit ann, edit bob, 1h)
+  expect ann.power == :awake
+
+  hand_over(edit bob, edit ann, 2h)
+  _ = ann.run_due_tasks(3h)
+  expect [ann.power, bob.power, cy.power] == [:awake, :asleep, :asleep]
+  expect ann.sleepers() == [1, 2]
+}
+
+test "when offers cross, one machine sleeps and the other stays up" {
+  var ann = machine(0), bob = machine(1)
+  from_ann = ann.offer_to(1, 1h)
+  from_bob = bob.offer_to(0, 1h)
+  answer_to_ann = bob.hear(1h, 0, from_ann)
+  _ = bob.hear(1h, 0, ann.hear(1h, 1, from_bob))
+  _ = ann.hear(1h, 1, answer_to_ann)
+  expect ann.power == :awake and bob.power == :asleep and ann.sleepers() == [1]
+}
+
+test "an acceptance is void if the machine has since taken on a sleeper or a user" {
+  var ann = machine(0), bob = busy_machine(1), cy = machine(2)
+  accepted = bob.hear(1h, 0, ann.offer_to(1, 1h))
+  if each(true, false) {
+    _ = ann.hear(1h, 2, cy.offer_to(0, 1h))
+  } else {
+    _ = ann.step(1h, :user_arrived)
+    _ = ann.step(1h, :user_left(none))
+  }
+
+  _ = ann.offer_to(1, 2h)
+  _ = ann.hear(2h, 1, accepted)
+  expect ann.power == :awake
+}
+
+test "a late packet from the old watcher doesn't make its successor give way" {
+  var ann = machine(0), bob = busy_machine(1), cy = machine(2)
+  hand_over(edit cy, edit ann, 1h)
+  late = ann.run_due_tasks(2h)
+  hand_over(edit ann, edit bob, 3h)
+  _ = bob.hear(3h, 0, late)
+  expect bob.sleepers() == [0, 2]
+}
+
+test "a crash loses the sleepers, but not the directory" {
+  var ann = machine(0), bob = busy_machine(1)
+  hand_over(edit ann, edit bob, 1h)
+  _ = bob.step(2h, :crash)
+  expect bob.alarm() is none
+
+  _ = bob.step(3h, :restart)
+  expect bob.power == :awake and bob.sleepers() == [] and bob.presumes(0) is :asleep(some(_))
+}
