@@ -45,17 +45,34 @@ fn Node.consider_offer(edit self, now: Duration, sender: MachineId, offer: Offer
   if not @would_relieve(sender, now) { return [] }
 
   @handover = none
-  for duty in offer.duties { @inherit(duty) }
+  for at, duty in offer.duties {
+    invariant every earlier in offer.duties[..at] { @has_inherited(earlier) }
+
+    @inherit(duty)
+  }
+
   @hello(now) + [:send(:machine(sender), :accepted(offer.stamp))]
 }
 
 // A duty needs no watcher if its machine is known to have been awake since.
+spec fn Node.has_inherited(self, duty: Duty) -> Bool {
+  @watchlist.covers(duty)
+    or duty.machine == @id
+    or (@directory.entries.get(duty.machine) is some(entry) and entry.stamp > duty.stamp)
+}
+
 fn Node.inherit(edit self, duty: Duty) {
   proved require @power is :awake and @handover is none
 
   if duty.machine == @id or @directory.is_stale(duty.machine, duty.stamp) { return }
   @directory.record(duty.machine, duty.stamp, :asleep(duty.note))
   @watchlist.take_on(Duty { ..duty, term: duty.term + 1 }, @policy)
+}
+
+spec fn accepts(input: Input, open: Handover) -> Bool {
+  input is :packet(sender, :accepted(stamp))
+    and sender == open.successor
+    and stamp == open.offer.stamp
 }
 
 fn Node.sleep_if_relieved(edit self, sender: MachineId, stamp: Stamp) -> List<Action> {

@@ -41,10 +41,11 @@ pub type Node {
   // Only an awake machine has sleepers.
   claim if @power is not :awake { @watchlist.watches.is_empty() and @handover is none }
 
-  // An open offer holds every sleeper that the machine has now. So whatever adds a sleeper has to
-  // withdraw the offer first.
+  // An open offer holds the machine itself and every sleeper that it has now. So whatever adds a
+  // sleeper has to withdraw the offer first.
   claim if @handover is some(open) {
-    every _, watch in @watchlist.watches { open.offer.duties.has(watch.duty) }
+    open.offer.duties.has(Duty { machine: @id, stamp: @stamp, note: open.note })
+      and every _, watch in @watchlist.watches { open.offer.duties.has(watch.duty) }
   }
 
 pub fn Node.new(id: MachineId, machine_count: Size, services: [Text], policy: Policy) -> Node {
@@ -59,6 +60,27 @@ pub fn Node.new(id: MachineId, machine_count: Size, services: [Text], policy: Po
 }
 
 pub fn Node.step(edit self, now: Duration, input: Input) -> List<Action> {
+  // It falls asleep exactly when its successor accepts its open offer.
+  claim (old @power is not :asleep and @power is :asleep)
+    == (old @handover is some(open) and accepts(input, open))
+
+  // An offer is opened by sending it, under a stamp that no earlier offer had.
+  claim @stamp >= old @stamp
+  claim if @handover is some(open) and @handover != old @handover {
+    result.has(:send(:machine(open.successor), :offer(open.offer)))
+      and open.offer.stamp > old @stamp
+  }
+
+  // It only accepts an offer if it takes responsibility for every sleeper in it.
+  claim every action in result {
+    if action is :send(_, :accepted(stamp)) {
+      input is :packet(_, :offer(offer))
+        and offer.stamp == stamp
+        and @power is :awake
+        and every duty in offer.duties { @has_inherited(duty) }
+    }
+  }
+
   match input {
     :tick => @tick(now)
     :packet(sender, message) => if @power is :awake { @receive(now, sender, message) } else { [] }
