@@ -17,12 +17,12 @@ pub proof fn one_of_two_drowsy_machines_stays_up(first: Node, second: Node, now:
 
 fn Node.seek_successor(edit self, now: Duration) -> List<Action> {
   @next_seek = now + @policy.handover_retry
-  var actions = List<Action>()
+  @withdraw_offer() + [:send(:everyone, :seeking)]
+}
 
-  // The last offer may have been accepted, with only the answer lost.
-  if @handover is not none { actions.push(:send(:everyone, @say_awake())) }
-  actions.push(:send(:everyone, :seeking))
-  actions
+// The offer may have been accepted, with only the answer lost, so everyone has to be told.
+fn Node.withdraw_offer(edit self) -> List<Action> {
+  if @handover is none { [] } else { [:send(:everyone, @say_awake())] }
 }
 
 fn Node.make_offer(edit self, now: Duration, successor: MachineId) -> List<Action> {
@@ -46,6 +46,7 @@ fn Node.consider_offer(edit self, now: Duration, sender: MachineId, offer: Offer
 
   @handover = none
   for at, duty in offer.duties {
+    invariant @watchlist.has_no_attempt_since(old @watchlist)
     invariant every earlier in offer.duties[..at] { @has_inherited(earlier) }
 
     @inherit(duty)

@@ -35,7 +35,13 @@ pub type Message =
   | offer(Offer)
   | accepted(Stamp)
   | goodnight(Stamp, Frozen<Note>)
+  | wake(WakeReason)  // the only packet that a sleeping machine hears
+  | gone(MachineId, Stamp)
 
 pub type Destination = everyone | machine(MachineId)
 
-pub type Action = send(Destination, Message)
+// A client outside the office asks for one of a machine's services, until it's served or refused.
+pub data Request { machine: MachineId, service: Text }
+pub type Answer = served | no_such_service | waking
+
+pub type Action = send(Destination, Message) | answer(Answer)

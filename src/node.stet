@@ -1,17 +1,18 @@
 // The rules that each machine follows. A node uses no clock and no network: `step` takes the time
 // and one input, and returns what to send.
-part handover
+part handover, waking
 
 import ./directory { Directory, Presumed }
-import ./messages { Action, Duty, MachineId, Message, Note, Offer, Stamp }
+import ./messages { Action, Duty, MachineId, Message, Note, Offer, Request, Stamp }
 import ./policy { Policy }
 import ./watchlist { Watchlist }
 
-pub type Power = awake | asleep | crashed
+pub type Power = awake | asleep | resuming(until: Duration) | crashed
 
 pub type Input =
   | tick  // the time that `alarm` gave has come
   | packet(sender: MachineId, Message)
+  | request(Request)
   | user_arrived
   | user_left(expected_back: Duration?)
   | crash
@@ -81,11 +82,47 @@ pub fn Node.step(edit self, now: Duration, input: Input) -> List<Action> {
     }
   }
 
+  // It marks a machine gone only if it has just said so, or has just been told so.
+  claim every machine in 0..@directory.entries.size {
+    entry = @directory.entries[machine]
+    if entry.state is :gone and (old @directory).entries.get(machine) != entry {
+      result.has(:send(:everyone, :gone(machine, entry.stamp)))
+        or (input is :packet(_, message) and message == :gone(machine, entry.stamp))
+    }
+  }
+
+  // It says so only when every wake attempt has been counted, and the last has had its time.
+  claim every action in result {
+    if action is :send(_, :gone(machine, stamp)) {
+      (old @watchlist).watches.get(machine) is some(watch)
+        and watch.duty.stamp == stamp
+        and watch.series.sent >= @policy.wake_attempts
+        and now >= watch.series.due
+    }
+  }
+
+  // An attempt is counted only if it was sent, for this sleep, after the one before had its time.
+  claim every machine, watch in @watchlist.watches {
+    watch.series.sent == 0
+      or ((old @watchlist).watches.get(machine) is some(before)
+        and before.duty.stamp == watch.duty.stamp
+        and (watch.series == before.series
+          or (watch.series.sent == before.series.sent + 1
+            and now >= before.series.due
+            and watch.series.due == now + @policy.reply_wait
+            and result.has(:send(:machine(machine), :wake(watch.reason))))))
+  }
+
   match input {
     :tick => @tick(now)
-    :packet(sender, message) => if @power is :awake { @receive(now, sender, message) } else { [] }
+    :packet(sender, message) => {
+      if @power is :awake { return @receive(now, sender, message) }
+      if @power is :asleep and message is :wake(_) { @power = :resuming(now + @policy.resume_time) }
+      []
+    }
+    :request(request) => if @power is :awake { @answer(now, request) } else { [] }
     :user_arrived => {
-      if @power is :asleep { @power = :awake }
+      if @power is not :crashed { @power = :awake }
       @handover = none
       @is_in_use = true
       if @power is :awake { @hello(now) } else { [] }
@@ -120,12 +157,17 @@ fn Node.receive(edit self, now: Duration, sender: MachineId, message: Message) -
     :willing => return @make_offer(now, sender)
     :offer(offer) => return @consider_offer(now, sender, offer)
     :accepted(stamp) => return @sleep_if_relieved(sender, stamp)
+    :wake(_) => {
+      @stay_up_until(now + @policy.linger)
+      return [:send(:machine(sender), @say_awake())]
+    }
+    :gone(machine, stamp) => @hear_gone(machine, stamp)
   }
 
   []
 }
 
-type Task = hello | seek
+type Task = resume | hello | seek | wake(MachineId)
 data Alarm { at: Duration, task: Task }
 
 fn sooner(first: Alarm, second: Alarm) -> Alarm {
@@ -133,11 +175,16 @@ fn sooner(first: Alarm, second: Alarm) -> Alarm {
 }
 
 fn Node.next_task(self) -> Alarm? {
+  if @power is :resuming(until) { return Alarm { at: until, task: :resume } }
   if @power is not :awake { return none }
 
   var next = Alarm { at: @next_hello, task: :hello }
   if not @is_in_use {
     next = sooner(next, Alarm { at: max(@drowsy_at, @next_seek), task: :seek })
+  }
+
+  for machine, watch in @watchlist.watches {
+    next = sooner(next, Alarm { at: watch.series.due, task: :wake(machine) })
   }
 
   next
@@ -151,8 +198,14 @@ fn Node.tick(edit self, now: Duration) -> List<Action> {
   if now < next.at { return [] }
 
   match next.task {
+    :resume => {
+      @power = :awake
+      @stay_up_until(now + @policy.linger)
+      @hello(now)
+    }
     :hello => @hello(now)
     :seek => @seek_successor(now)
+    :wake(machine) => @try_waking(now, machine)
   }
 }
 
@@ -194,6 +247,8 @@ fn Node.learn(edit self, machine: MachineId, stamp: Stamp, state: Presumed) {
 fn Node.hear_watcher(edit self, rival: MachineId, duties: [Duty]) -> List<Action> {
   var kept = List<Duty>()
   for duty in duties {
+    invariant @watchlist.has_no_attempt_since(old @watchlist)
+
     @learn(duty.machine, duty.stamp, :asleep(duty.note))
     if @watchlist.meet(@id, rival, duty) == :stay {
       kept.push(@watchlist.watches[duty.machine].duty)

@@ -113,3 +113,74 @@ test "a crash loses the sleepers, but not the directory" {
   _ = bob.step(3h, :restart)
   expect bob.power == :awake and bob.sleepers() == [] and bob.presumes(0) is :asleep(some(_))
 }
+
+// Returns ann, who has slept since 1h, and bob, who is in use and watches her.
+fn sleeper_and_watcher(expected_back: Duration? = none) -> (Node, Node) {
+  var ann = machine(0), bob = busy_machine(1)
+  _ = ann.step(0s, :user_left(expected_back))
+  hand_over(edit ann, edit bob, 1h)
+  (ann, bob)
+}
+
+fn request_for_ann(service: Str) -> Input { :request(Request { machine: 0, service }) }
+
+fn wake_count(actions: [Action]) -> Int { actions.count(action => action is :send(_, :wake(_))) }
+
+test "a watcher refuses a service that isn't in the note, and wakes nobody" {
+  var bob = sleeper_and_watcher().1
+  expect bob.step(2h, request_for_ann("web")) == [:answer(:no_such_service)]
+  expect wake_count(bob.run_due_tasks(2h)) == 0
+}
+
+test "a watcher wakes its sleeper on demand" {
+  var (ann, bob) = sleeper_and_watcher()
+  expect ann.step(2h, request_for_ann("ssh")) == []
+  expect bob.step(2h, request_for_ann("ssh")) == [:answer(:waking)]
+
+  _ = ann.hear(2h, 1, bob.run_due_tasks(2h))
+  expect ann.power == :resuming(2h + 5s)
+
+  _ = bob.hear(2h + 5s, 0, ann.run_due_tasks(2h + 5s))
+  expect bob.sleepers() == []
+  expect ann.step(2h + 6s, request_for_ann("ssh")) == [:answer(:served)]
+}
+
+test "serving a request withdraws an open offer" {
+  var ann = machine(0), bob = busy_machine(1)
+  accepted = bob.hear(1h, 0, ann.offer_to(1, 1h))
+  served = ann.step(1h, request_for_ann("ssh"))
+  _ = ann.hear(1h, 1, accepted)
+  _ = bob.hear(1h, 0, served)
+  expect ann.power == :awake and bob.sleepers() == []
+}
+
+test "an overdue sleeper is marked gone after ten attempts, and the neighbors are told" {
+  var bob = sleeper_and_watcher(expected_back: 2h).1, cy = busy_machine(2)
+  start = 2h + 15m
+  expect wake_count(bob.run_due_tasks(start - 1s)) == 0
+  for attempt in 0..10 {
+    expect wake_count(bob.run_due_tasks(start + 3s * attempt)) == 1
+  }
+
+  _ = bob.run_due_tasks(start + 29s)
+  expect bob.presumes(0) is :asleep(_)
+
+  _ = cy.hear(start + 30s, 1, bob.run_due_tasks(start + 30s))
+  expect bob.presumes(0) == :gone and cy.presumes(0) == :gone and bob.sleepers() == []
+}
+
+test "an answer to the last attempt is in time" {
+  var (ann, bob) = sleeper_and_watcher()
+  _ = ann.step(7h, :user_arrived)
+  for attempt in 0..9 { _ = bob.run_due_tasks(7h + 3s * attempt) }
+  last = bob.run_due_tasks(7h + 27s)
+  _ = bob.hear(7h + 29s, 0, ann.hear(7h + 28s, 1, last))
+  _ = bob.run_due_tasks(8h)
+  expect bob.presumes(0) == :awake
+}
+
+test "a watcher doesn't give up on another's word" {
+  var (ann, bob) = sleeper_and_watcher()
+  _ = bob.step(2h, :packet(2, :gone(0, ann.stamp)))
+  expect bob.sleepers() == [0] and bob.presumes(0) is :asleep(_)
+}

@@ -40,6 +40,16 @@ pub spec fn Watchlist.covers(self, duty: Duty) -> Bool {
       or (watch.duty.stamp == duty.stamp and watch.duty.term >= duty.term))
 }
 
+// Says whether each series of wake attempts has yet to begin, or stands just as it did `before`.
+pub spec fn Watchlist.has_no_attempt_since(self, before: Watchlist) -> Bool {
+  every machine, watch in @watches {
+    watch.series.sent == 0
+      or (before.watches.get(machine) is some(earlier)
+        and earlier.duty.stamp == watch.duty.stamp
+        and earlier.series == watch.series)
+  }
+}
+
 pub fn Watchlist.take_on(edit self, duty: Duty, policy: Policy) {
   claim @covers(duty)
 
