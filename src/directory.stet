@@ -1,6 +1,6 @@
 // What one machine presumes about each machine in the office. It's kept on disk, so it outlasts a
 // sleep or a crash, though it's out of date afterward.
-import ./messages { MachineId, Note, Stamp }
+import ./messages { Duty, MachineId, Note, Stamp }
 
 pub type Presumed = awake | asleep(Frozen<Note>?) | gone
 pub data Entry { stamp: Stamp, state: Presumed }
@@ -22,6 +22,10 @@ pub fn Directory.record(edit self, machine: MachineId, stamp: Stamp, state: Pres
 
 pub fn Directory.is_stale(self, machine: MachineId, stamp: Stamp) -> Bool {
   stamp < @entries[machine].stamp
+}
+
+pub spec fn Directory.has_later_news(self, duty: Duty) -> Bool {
+  @entries.get(duty.machine) is some(entry) and entry.stamp > duty.stamp
 }
 
 pub fn Directory.awake_count(self) -> Int { @entries.count(entry => entry.state is :awake) }

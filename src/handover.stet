@@ -47,6 +47,7 @@ fn Node.consider_offer(edit self, now: Duration, sender: MachineId, offer: Offer
   @handover = none
   for at, duty in offer.duties {
     invariant @watchlist.has_no_attempt_since(old @watchlist)
+    invariant every machine, _ in (old @watchlist).watches { @watchlist.watches.has(machine) }
     invariant every earlier in offer.duties[..at] { @has_inherited(earlier) }
 
     @inherit(duty)
@@ -57,9 +58,7 @@ fn Node.consider_offer(edit self, now: Duration, sender: MachineId, offer: Offer
 
 // A duty needs no watcher if its machine is known to have been awake since.
 spec fn Node.has_inherited(self, duty: Duty) -> Bool {
-  @watchlist.covers(duty)
-    or duty.machine == @id
-    or (@directory.entries.get(duty.machine) is some(entry) and entry.stamp > duty.stamp)
+  @watchlist.covers(duty) or duty.machine == @id or @directory.has_later_news(duty)
 }
 
 fn Node.inherit(edit self, duty: Duty) {
@@ -67,6 +66,7 @@ fn Node.inherit(edit self, duty: Duty) {
 
   if duty.machine == @id or @directory.is_stale(duty.machine, duty.stamp) { return }
   @directory.record(duty.machine, duty.stamp, :asleep(duty.note))
+  @probes.swap_remove(duty.machine)
   @watchlist.take_on(Duty { ..duty, term: duty.term + 1 }, @policy)
 }
 

@@ -37,8 +37,10 @@ pub type Message =
   | goodnight(Stamp, Frozen<Note>)
   | wake(WakeReason)  // the only packet that a sleeping machine hears
   | gone(MachineId, Stamp)
+  | probe(MachineId)  // Is anyone answering for this machine?
 
-pub type Destination = everyone | machine(MachineId)
+// A watcher takes over its sleeper's address, so a packet to `address` reaches both of them.
+pub type Destination = everyone | machine(MachineId) | address(MachineId)
 
 // A client outside the office asks for one of a machine's services, until it's served or refused.
 pub data Request { machine: MachineId, service: Text }

@@ -1,11 +1,13 @@
 // The rules that each machine follows. A node uses no clock and no network: `step` takes the time
 // and one input, and returns what to send.
-part handover, waking
+part handover, probing, waking
 
+import random
 import ./directory { Directory, Presumed }
 import ./messages { Action, Duty, MachineId, Message, Note, Offer, Request, Stamp }
 import ./policy { Policy }
-import ./watchlist { Watchlist }
+import ./series { Series }
+import ./watchlist { Watchlist, outranks }
 
 pub type Power = awake | asleep | resuming(until: Duration) | crashed
 
@@ -32,9 +34,12 @@ pub type Node {
   pub readonly directory: Directory,
   pub readonly watchlist: Watchlist,
   pub readonly handover: Handover? = none,
+  probes: Map<MachineId, Series> = Map(),  // those that have had no answer yet
+  rng: random.Rng,
   drowsy_at: Duration,
   next_seek: Duration = 0s,
   next_hello: Duration = 0s,
+  next_probe_round: Duration,
 }
   // A machine never sleeps while someone is using it.
   claim if @is_in_use { @power is not :asleep and @handover is none }
@@ -49,14 +54,22 @@ pub type Node {
       and every _, watch in @watchlist.watches { open.offer.duties.has(watch.duty) }
   }
 
-pub fn Node.new(id: MachineId, machine_count: Size, services: [Text], policy: Policy) -> Node {
+pub fn Node.new(
+  id: MachineId,
+  machine_count: Size,
+  services: [Text],
+  policy: Policy,
+  seed: Int,
+) -> Node {
   Node {
     id,
     policy,
     services,
     directory: Directory.new(machine_count),
     watchlist: Watchlist.new(),
+    rng: random.stream(seed, id),
     drowsy_at: policy.idle_after,
+    next_probe_round: policy.probe_every,
   }
 }
 
@@ -79,6 +92,17 @@ pub fn Node.step(edit self, now: Duration, input: Input) -> List<Action> {
         and offer.stamp == stamp
         and @power is :awake
         and every duty in offer.duties { @has_inherited(duty) }
+    }
+  }
+
+  // While it stays awake, it lets go of a sleeper only if that has been awake since, is gone, or
+  // has a watcher that outranks this one.
+  claim if @power is :awake {
+    every machine, watch in (old @watchlist).watches {
+      @watchlist.watches.has(machine)
+        or @directory.has_later_news(watch.duty)
+        or result.has(:send(:everyone, :gone(machine, watch.duty.stamp)))
+        or (input is :packet(rival, :watching(duties)) and @loses(watch.duty, rival, duties))
     }
   }
 
@@ -162,12 +186,13 @@ fn Node.receive(edit self, now: Duration, sender: MachineId, message: Message) -
       return [:send(:machine(sender), @say_awake())]
     }
     :gone(machine, stamp) => @hear_gone(machine, stamp)
+    :probe(machine) => return @answer_probe(sender, machine)
   }
 
   []
 }
 
-type Task = resume | hello | seek | wake(MachineId)
+type Task = resume | hello | seek | wake(MachineId) | probe_round | probe(MachineId)
 data Alarm { at: Duration, task: Task }
 
 fn sooner(first: Alarm, second: Alarm) -> Alarm {
@@ -179,12 +204,17 @@ fn Node.next_task(self) -> Alarm? {
   if @power is not :awake { return none }
 
   var next = Alarm { at: @next_hello, task: :hello }
+  next = sooner(next, Alarm { at: @next_probe_round, task: :probe_round })
   if not @is_in_use {
     next = sooner(next, Alarm { at: max(@drowsy_at, @next_seek), task: :seek })
   }
 
   for machine, watch in @watchlist.watches {
     next = sooner(next, Alarm { at: watch.series.due, task: :wake(machine) })
+  }
+
+  for machine, series in @probes {
+    next = sooner(next, Alarm { at: series.due, task: :probe(machine) })
   }
 
   next
@@ -206,6 +236,11 @@ fn Node.tick(edit self, now: Duration) -> List<Action> {
     :hello => @hello(now)
     :seek => @seek_successor(now)
     :wake(machine) => @try_waking(now, machine)
+    :probe_round => {
+      @start_probe_round(now)
+      []
+    }
+    :probe(machine) => @try_probing(now, machine)
   }
 }
 
@@ -216,6 +251,7 @@ fn Node.shut_down(edit self, power: Power) {
 
   @handover = none
   @watchlist = Watchlist.new()
+  @probes.clear()
   @power = power
 }
 
@@ -241,12 +277,23 @@ fn Node.learn(edit self, machine: MachineId, stamp: Stamp, state: Presumed) {
   if machine == @id { return }
   @directory.record(machine, stamp, state)
   @watchlist.release_before(machine, stamp)
+  @probes.swap_remove(machine)
+}
+
+spec fn Node.loses(self, duty: Duty, rival: MachineId, rival_duties: [Duty]) -> Bool {
+  any theirs in rival_duties {
+    theirs.machine == duty.machine and not outranks(@id, duty, rival, theirs)
+  }
 }
 
 // Where both machines watch a sleeper, the one that stays says so, in case the other hasn't heard.
 fn Node.hear_watcher(edit self, rival: MachineId, duties: [Duty]) -> List<Action> {
   var kept = List<Duty>()
-  for duty in duties {
+  for at, duty in duties {
+    invariant every machine, watch in (old @watchlist).watches {
+      @watchlist.watches.get(machine) == watch or @loses(watch.duty, rival, duties[..at])
+    }
+
     invariant @watchlist.has_no_attempt_since(old @watchlist)
 
     @learn(duty.machine, duty.stamp, :asleep(duty.note))

@@ -1,7 +1,7 @@
 // Machine 0 is ann, 1 is bob and 2 is cy. Each test carries the packets by hand.
 import ./messages { Destination }
 
-fn machine(id: MachineId) -> Node { Node.new(id, 3, ["ssh"], Policy {}) }
+fn machine(id: MachineId) -> Node { Node.new(id, 3, ["ssh"], Policy {}, seed: 1) }
 
 fn busy_machine(id: MachineId) -> Node {
   var node = machine(id)
@@ -13,7 +13,7 @@ fn busy_machine(id: MachineId) -> Node {
 fn Node.hear(edit self, now: Duration, sender: MachineId, actions: [Action]) -> List<Action> {
   var answers = List<Action>()
   for action in actions {
-    if action is :send(to, message) and (to == :everyone or to == :machine(@id)) {
+    if action is :send(to, message) and (to is not :machine(_) or to == :machine(@id)) {
       answers.append(@step(now, :packet(sender, message)))
     }
   }
@@ -124,12 +124,14 @@ fn sleeper_and_watcher(expected_back: Duration? = none) -> (Node, Node) {
 
 fn request_for_ann(service: Str) -> Input { :request(Request { machine: 0, service }) }
 
-fn wake_count(actions: [Action]) -> Int { actions.count(action => action is :send(_, :wake(_))) }
+fn wakes_for_ann(actions: [Action]) -> Int {
+  actions.count(action => action is :send(:machine(0), :wake(_)))
+}
 
 test "a watcher refuses a service that isn't in the note, and wakes nobody" {
   var bob = sleeper_and_watcher().1
   expect bob.step(2h, request_for_ann("web")) == [:answer(:no_such_service)]
-  expect wake_count(bob.run_due_tasks(2h)) == 0
+  expect wakes_for_ann(bob.run_due_tasks(2h)) == 0
 }
 
 test "a watcher wakes its sleeper on demand" {
@@ -157,16 +159,16 @@ test "serving a request withdraws an open offer" {
 test "an overdue sleeper is marked gone after ten attempts, and the neighbors are told" {
   var bob = sleeper_and_watcher(expected_back: 2h).1, cy = busy_machine(2)
   start = 2h + 15m
-  expect wake_count(bob.run_due_tasks(start - 1s)) == 0
+  expect wakes_for_ann(bob.run_due_tasks(start - 1s)) == 0
   for attempt in 0..10 {
-    expect wake_count(bob.run_due_tasks(start + 3s * attempt)) == 1
+    expect wakes_for_ann(bob.run_due_tasks(start + 3s * attempt)) == 1
   }
 
   _ = bob.run_due_tasks(start + 29s)
   expect bob.presumes(0) is :asleep(_)
 
   _ = cy.hear(start + 30s, 1, bob.run_due_tasks(start + 30s))
-  expect bob.presumes(0) == :gone and cy.presumes(0) == :gone and bob.sleepers() == []
+  expect bob.presumes(0) == :gone and cy.presumes(0) == :gone and not bob.sleepers().has(0)
 }
 
 test "an answer to the last attempt is in time" {
@@ -183,4 +185,51 @@ test "a watcher doesn't give up on another's word" {
   var (ann, bob) = sleeper_and_watcher()
   _ = bob.step(2h, :packet(2, :gone(0, ann.stamp)))
   expect bob.sleepers() == [0] and bob.presumes(0) is :asleep(_)
+}
+
+// Runs a machine's tasks up to `end`, with nothing reaching it, and returns all that it sends.
+fn Node.run_alone(edit self, start: Duration, end: Duration) -> List<Action> {
+  var actions = @run_due_tasks(start)
+  while @alarm() is some(at) and at <= end { actions.append(@run_due_tasks(at)) }
+  actions
+}
+
+// Returns cy, who is in use, and has heard ann say goodnight.
+fn bystander(ann: Node, bob: Node) -> Node {
+  var cy = busy_machine(2)
+  note = bob.watchlist.watches[0].duty.note else panic("ann left a note")
+  _ = cy.step(1h, :packet(0, :goodnight(ann.stamp, note)))
+  cy
+}
+
+test "nobody adopts a sleeper whose watcher answers for it" {
+  var (ann, bob) = sleeper_and_watcher()
+  var cy = bystander(ann, bob), probes_for_ann = 0
+  for second in 0..1800 {
+    now = 1h + 1s * second
+    sent = cy.run_due_tasks(now)
+    probes_for_ann += sent.count(action => action is :send(_, :probe(0)))
+    _ = cy.hear(now, 1, bob.hear(now, 2, sent))
+  }
+
+  expect probes_for_ann > 0 and cy.sleepers() == []
+}
+
+test "probes find a sleeper whose watcher has crashed, and only the silent watcher gets wake packets" {
+  (ann, bob) = sleeper_and_watcher()
+  var cy = bystander(ann, bob)
+  sent = cy.run_alone(1h, 2h)
+  expect cy.watchlist.duties() == [Duty { ..bob.watchlist.watches[0].duty, term: 0 }]
+  expect wakes_for_ann(sent) == 0
+  expect sent.count(action => action == :send(:machine(1), :wake(:silent))) == 10
+  expect cy.presumes(1) == :gone and sent.has(:send(:machine(1), :wake(:second_chance)))
+}
+
+test "a machine that adopted a sleeper by mistake gives way, whichever of the two speaks first" {
+  var (ann, bob) = sleeper_and_watcher()
+  var cy = bystander(ann, bob)
+  adoption = cy.run_alone(1h, 2h)
+  from_bob = if each(true, false) { bob.hear(2h, 2, adoption) } else { bob.run_due_tasks(2h) }
+  _ = cy.hear(2h, 1, from_bob)
+  expect bob.sleepers() == [0] and cy.sleepers() == []
 }

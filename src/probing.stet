@@ -1,0 +1,55 @@
+// Finding the sleepers that have lost their watcher, and the machines that have fallen silent.
+part of node
+
+// The awake machines share the work, so a round comes to about one probe for each machine in the
+// office, however few are awake.
+fn Node.start_probe_round(edit self, now: Duration) {
+  @next_probe_round = now + @policy.probe_every
+  machine_count = @directory.entries.size
+  for _ in 0..machine_count.ceil_div(@directory.awake_count()) {
+    target = @rng.below(machine_count)
+    if target != @id and not @watchlist.watches.has(target) and not @probes.has(target) {
+      @probes[target] = Series.starting_at(now)
+    }
+  }
+}
+
+fn Node.answer_probe(edit self, prober: MachineId, target: MachineId) -> List<Action> {
+  if target == @id { return [:send(:machine(prober), @say_awake())] }
+
+  watch = @watchlist.watches.get(target) else return []
+  [:send(:machine(prober), :watching([watch.duty]))]
+}
+
+fn Node.try_probing(edit self, now: Duration, target: MachineId) -> List<Action> {
+  proved require @power is :awake
+
+  match @probes[target].advance(now, @policy.probe_attempts, @policy.reply_wait) {
+    :wait => []
+    :send => [:send(:address(target), :probe(target))]
+    :failed => {
+      @probes.swap_remove(target)
+      @handle_silence(target)
+    }
+  }
+}
+
+// Nobody answers for `target`. If it's thought to be gone, one more wake packet costs nothing, and
+// brings it back if that was a mistake. Otherwise this machine becomes its watcher.
+fn Node.handle_silence(edit self, target: MachineId) -> List<Action> {
+  proved require @power is :awake
+
+  entry = @directory.entries[target]
+  note: Frozen<Note>? = match entry.state {
+    :gone => return [:send(:machine(target), :wake(:second_chance))]
+    :asleep(left) => left
+    :awake => none
+  }
+
+  // Its term is 0, so it gives way to a watcher that accepted the duty and just wasn't heard.
+  duty = Duty { machine: target, stamp: entry.stamp, note }
+  withdrawal = @withdraw_offer()
+  @directory.record(target, duty.stamp, :asleep(note))
+  @watchlist.take_on(duty, @policy)
+  withdrawal + [:send(:everyone, :watching([duty]))]
+}
