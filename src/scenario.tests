@@ -1,0 +1,71 @@
+const every_kind_of_line = """
+  # An office
+  run 2d
+  loss 2.5%
+  delay 1s
+  seed -7
+  set wake_attempts 4
+  set check_every 90m
+
+  machine ann ssh files  # two services
+  machine bob
+  use ann weekdays 9:00-17:00
+  use ann day 2 22:00-01:00
+  down bob day 1 12:00 for 1h
+  down bob day 2 12:00:30
+  request ann ssh day 1 20:00
+  """
+
+test "every kind of line is read" {
+  usage_rules: List<Rule> = [:repeated(:weekdays, 9h, 8h), :once(Span { start: 46h, end: 49h })]
+  outage_rules: List<Rule> = [
+    :once(Span { start: 12h, end: 13h }),
+    :once(Span { start: 36h + 30s, end: none }),
+  ]
+
+  expect parse(every_kind_of_line) == Scenario {
+    machines: [
+      Machine { name: "ann", services: ["ssh", "files"], usage: Schedule { rules: usage_rules } },
+      Machine { name: "bob", services: [], outages: Schedule { rules: outage_rules } },
+    ],
+    demands: [Demand { at: 20h, request: Request { machine: 0, service: "ssh" } }],
+    length: 48h,
+    loss: 2.5,
+    max_delay: 1s,
+    seed: -7,
+    policy: Policy { wake_attempts: 4, check_every: 90m },
+  }
+}
+
+fn complaint(line: Str) -> Text {
+  _ = parse("machine ann\n{line}") catch e { return e.message.trim_prefix("line 2: ") }
+  "none"
+}
+
+test complaint {
+  "machine ann"              => "there is already a machine named ann"
+  "machine a\u{1b}b"         => "it has a control character"
+  "use bob daily 1:00-2:00"  => "no earlier line adds a machine named bob"
+  "use ann often 1:00-2:00"  => `expected daily, weekdays or day N, but found "often"`
+  "use ann daily 1:00"       => `expected hours such as 09:00-17:00, but found "1:00"`
+  "use ann daily 1:00-25:00" => `expected a time from 00:00 to 24:00, but found "25:00"`
+  "use ann daily 1:00-1:00"  => "1:00-1:00 is empty; a whole day is 00:00-24:00"
+  "down ann day 0 1:00"      => `expected the number of a day, counting from 1, but found "0"`
+  "down ann"                 => `expected down NAME day N HH:MM [for DURATION], but found "down ann"`
+  "loss 101%"                => `expected a percentage from 0% to 100%, but found "101%"`
+  "loss nan%"                => `expected a percentage from 0% to 100%, but found "nan%"`
+  "loss 0.5"                 => `expected a percentage from 0% to 100%, but found "0.5"`
+  "set linger 0s"            => `expected a duration above zero, such as 90s, 5m or 2d, but found "0s"`
+  "set wake_attempts 0"      => `expected a count of 1 or more, but found "0"`
+  "set speed 1"              => "there is no setting named speed"
+}
+
+expect parse("# nothing") fails Invalid { message: "the scenario has no machine" }
+
+test "a damaged file is read or refused, and never panics" (position: u16, new_byte: u8?) {
+  var bytes = copy every_kind_of_line.bytes
+  index = Int(position) % bytes.size
+  if new_byte is some(byte) { bytes[index] = byte } else { bytes.truncate(index) }
+  scenario = parse(bytes.utf8_lossy()) catch _ { return }
+  expect not scenario.machines.is_empty()
+}
