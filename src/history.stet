@@ -1,0 +1,113 @@
+// What really happened in a run. It's worked out by looking at each node after each of its steps,
+// so it doesn't depend on what the machines believe.
+import ./messages { MachineId }
+import ./node { Node, Power }
+
+// Why a sleeper's last watcher stopped.
+pub type Lapse = crashed | marked_gone | gave_way
+
+pub type Recovery = adopted(by: MachineId) | woke | went_down | run_ended
+
+// A time when a machine was asleep, and no awake machine answered for it.
+pub data Gap {
+  machine: MachineId,
+  start: Duration,
+  end: Duration,
+  last_watcher: MachineId,
+  lapse: Lapse,
+  recovery: Recovery,
+}
+
+pub data Record {
+  power: Power = :awake,
+  is_in_use: Bool = false,
+  counted_until: Duration = 0s,
+  idle: Duration = 0s,  // neither in use nor down, whether awake or asleep
+  slept: Duration = 0s,
+  sleepers: Set<MachineId> = Set(),
+  watchers: List<MachineId> = [],
+  last_lapse: (MachineId, Lapse)? = none,
+  unwatched_since: Duration? = none,
+}
+
+pub type History { pub readonly records: List<Record>, pub readonly gaps: List<Gap> = [] }
+
+pub fn History.new(machine_count: Size) -> History {
+  History { records: List.filled(machine_count, Record {}) }
+}
+
+fn Record.count_until(edit self, now: Duration) {
+  if not @is_in_use and @power is not :crashed { @idle += now - @counted_until }
+  if @power is :asleep { @slept += now - @counted_until }
+  @counted_until = now
+}
+
+// Takes note of whatever has changed in a node since it was last observed.
+pub fn History.observe(edit self, now: Duration, seen: Node) {
+  edit record = @records[seen.id]
+  record.count_until(now)
+  record.power = seen.power
+  record.is_in_use = seen.is_in_use
+  @update_gap(now, seen.id)
+
+  watches = seen.watchlist.watches
+  known = @records[seen.id].sleepers
+  if watches.size == known.size and known.all(sleeper => watches.has(sleeper)) { return }
+
+  current = Set.of(watches.keys())
+  before = replace(edit @records[seen.id].sleepers, current)
+  for sleeper in current.difference(before) { @add_watcher(now, sleeper, seen.id) }
+  for sleeper in before.difference(current) { @remove_watcher(now, sleeper, seen) }
+}
+
+fn History.add_watcher(edit self, now: Duration, sleeper: MachineId, watcher: MachineId) {
+  @records[sleeper].watchers.push(watcher)
+  @update_gap(now, sleeper)
+}
+
+fn History.remove_watcher(edit self, now: Duration, sleeper: MachineId, watcher: Node) {
+  lapse: Lapse = if watcher.power is :crashed {
+    :crashed
+  } else if watcher.directory.entries[sleeper].state is :gone {
+    :marked_gone
+  } else {
+    :gave_way
+  }
+
+  @records[sleeper].watchers.retain(other => other != watcher.id)
+  @records[sleeper].last_lapse = (watcher.id, lapse)
+  @update_gap(now, sleeper)
+}
+
+fn History.update_gap(edit self, now: Duration, machine: MachineId) {
+  edit record = @records[machine]
+  recovery: Recovery = match record.power {
+    :awake | :resuming(_) => :woke
+    :crashed => :went_down
+    :asleep => {
+      if record.watchers.is_empty() {
+        record.unwatched_since = record.unwatched_since else now
+        return
+      }
+
+      :adopted(record.watchers[0])
+    }
+  }
+
+  @close_gap(now, machine, recovery)
+}
+
+fn History.close_gap(edit self, now: Duration, machine: MachineId, recovery: Recovery) {
+  start = @records[machine].unwatched_since.take() else return
+  (last_watcher, lapse) = @records[machine].last_lapse else panic("a machine slept unaccepted")
+  @gaps.push(Gap { machine, start, end: now, last_watcher, lapse, recovery })
+}
+
+pub fn History.finish(edit self, end: Duration) {
+  for machine in 0..@records.size {
+    @records[machine].count_until(end)
+    @close_gap(end, machine, :run_ended)
+  }
+
+  @gaps.sort_by(gap => (gap.start, gap.machine))
+}

@@ -1,0 +1,113 @@
+// Plays a scenario: it drives each node with the schedules, its own alarms and the others' packets.
+import ./agenda { Agenda }
+import ./history { History }
+import ./messages { Destination, MachineId, Message }
+import ./network { Network }
+import ./node { Input, Node }
+import ./scenario { Scenario }
+import ./schedule { Span }
+
+pub data Outcome { nodes: List<Node>, history: History }
+
+type Event =
+  | usage(MachineId)   // a span in its schedule starts or ends
+  | outage(MachineId)  // the same
+  | alarm(MachineId)
+  | packet(sender: MachineId, Destination, Message)
+
+type Simulation {
+  plan: Scenario,
+  now: Duration = 0s,
+  agenda: Agenda<Event>,
+  network: Network,
+  nodes: List<Node>,
+  alarms: List<Duration?>,  // each node's earliest alarm on the agenda
+  history: History,
+}
+
+pub fn run(plan: Scenario) -> Outcome {
+  count = plan.machines.size
+  var office = Simulation {
+    plan,
+    agenda: Agenda.new(),
+    network: Network.new(plan.loss, plan.max_delay, plan.seed),
+    nodes: List.filled_by(count, id => {
+      Node.new(id, count, plan.machines[id].services, plan.policy, plan.seed)
+    }),
+    alarms: List.filled(count, none),
+    history: History.new(count),
+  }
+
+  for id in 0..count {
+    office.agenda.add(0s, :outage(id))
+    office.agenda.add(0s, :usage(id))
+  }
+
+  while office.agenda.next_before(plan.length) is some((at, event)) {
+    office.now = at
+    office.handle(event)
+  }
+
+  office.history.finish(plan.length)
+  Outcome { nodes: take office.nodes, history: take office.history }
+}
+
+fn Simulation.handle(edit self, event: Event) {
+  match event {
+    :usage(id) => {
+      span = @plan.machines[id].usage.next(@now)
+      @step(id, if @follow(span, event) { :user_arrived } else { :user_left(span?.start) })
+    }
+    :outage(id) => {
+      span = @plan.machines[id].outages.next(@now)
+      @step(id, if @follow(span, event) { :crash } else { :restart })
+    }
+    :alarm(id) => if @alarms[id] == @now {
+      @alarms[id] = none
+      @step(id, :tick)
+    }
+    :packet(sender, to, message) => {
+      input: Input = :packet(sender, message)
+      for receiver in @receivers(to) {
+        if receiver != sender and @network.delivers() { @step(receiver, input) }
+      }
+    }
+  }
+}
+
+// Says whether a schedule's next span has begun, and repeats the event for when that changes.
+fn Simulation.follow(edit self, next: Span?, event: Event) -> Bool {
+  span = next else return false
+  has_begun = span.start <= @now
+  change: Duration? = if has_begun { span.end } else { span.start }
+  if change is some(at) { @agenda.add(at, event) }
+  has_begun
+}
+
+fn Simulation.receivers(self, to: Destination) -> List<MachineId> {
+  match to {
+    :everyone => @nodes.filter_map(each => if each.power is :awake { each.id } else { none })
+    :machine(id) => [id]
+    :address(id) => @history.records[id].watchers + [id]
+  }
+}
+
+fn Simulation.step(edit self, id: MachineId, input: Input) {
+  actions = @nodes[id].step(@now, input)
+  @history.observe(@now, @nodes[id])
+  for action in take actions {
+    if take action is :send(to, message) {
+      @agenda.add(@now + @network.delay(), :packet(id, to, message))
+    }
+  }
+
+  @set_alarm(id)
+}
+
+// An alarm that has become too early is left alone, since a node ignores a tick that isn't due.
+fn Simulation.set_alarm(edit self, id: MachineId) {
+  at = max(@nodes[id].alarm() else return, @now)
+  if @alarms[id] is some(earlier) and earlier <= at { return }
+  @alarms[id] = at
+  @agenda.add(at, :alarm(id))
+}
