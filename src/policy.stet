@@ -12,7 +12,8 @@ pub data Policy {
   probe_every: Interval = 1m,      // between rounds of random probes
   check_every: Interval = 6h,      // the longest that a machine sleeps without a wake-up check
   overdue_after: Interval = 15m,   // how far past its expected waking time it's checked
-  reply_wait: Interval = 3s,       // how long each probe or wake attempt waits for an answer
+  reply_wait: Interval = 3s,       // how long each attempt waits for an answer
   probe_attempts: Attempts = 8,
   wake_attempts: Attempts = 10,
+  request_attempts: Attempts = 20,  // how often a client asks before it gives up
 }

@@ -134,6 +134,7 @@ fn set(edit rules: Policy, setting: Str, value: Str) {
     "reply_wait" => rules.reply_wait = read_interval(value)
     "probe_attempts" => rules.probe_attempts = read_attempts(value)
     "wake_attempts" => rules.wake_attempts = read_attempts(value)
+    "request_attempts" => rules.request_attempts = read_attempts(value)
     else => fail BadLine { message: "there is no setting named {setting}" }
   }
 }

@@ -1,19 +1,24 @@
 // Plays a scenario: it drives each node with the schedules, its own alarms and the others' packets.
 import ./agenda { Agenda }
+import ./client { Client }
 import ./history { History }
-import ./messages { Destination, MachineId, Message }
+import ./messages { Answer, Destination, MachineId, Message }
 import ./network { Network }
 import ./node { Input, Node }
 import ./scenario { Scenario }
 import ./schedule { Span }
 
-pub data Outcome { nodes: List<Node>, history: History }
+// There is a client for each of the scenario's demands, in the same order.
+pub data Outcome { nodes: List<Node>, clients: List<Client>, history: History }
 
 type Event =
   | usage(MachineId)   // a span in its schedule starts or ends
   | outage(MachineId)  // the same
   | alarm(MachineId)
   | packet(sender: MachineId, Destination, Message)
+  | client_turn(client: Size)
+  | request(client: Size)
+  | answer(client: Size, sender: MachineId, Answer)
 
 type Simulation {
   plan: Scenario,
@@ -22,6 +27,7 @@ type Simulation {
   network: Network,
   nodes: List<Node>,
   alarms: List<Duration?>,  // each node's earliest alarm on the agenda
+  clients: List<Client>,
   history: History,
 }
 
@@ -35,6 +41,7 @@ pub fn run(plan: Scenario) -> Outcome {
       Node.new(id, count, plan.machines[id].services, plan.policy, plan.seed)
     }),
     alarms: List.filled(count, none),
+    clients: plan.demands.map(demand => Client.new(demand.at)),
     history: History.new(count),
   }
 
@@ -43,13 +50,15 @@ pub fn run(plan: Scenario) -> Outcome {
     office.agenda.add(0s, :usage(id))
   }
 
+  for index, demand in plan.demands { office.agenda.add(demand.at, :client_turn(index)) }
+
   while office.agenda.next_before(plan.length) is some((at, event)) {
     office.now = at
     office.handle(event)
   }
 
   office.history.finish(plan.length)
-  Outcome { nodes: take office.nodes, history: take office.history }
+  Outcome { nodes: take office.nodes, clients: take office.clients, history: take office.history }
 }
 
 fn Simulation.handle(edit self, event: Event) {
@@ -72,6 +81,19 @@ fn Simulation.handle(edit self, event: Event) {
         if receiver != sender and @network.delivers() { @step(receiver, input) }
       }
     }
+    :client_turn(index) => if @clients[index].should_send(@now, @plan.policy) {
+      @send(:request(index))
+      @agenda.add(@now + @plan.policy.reply_wait, event)
+    }
+    :request(index) => {
+      request = @plan.demands[index].request
+      for receiver in @receivers(:address(request.machine)) {
+        if @network.delivers() { @step(receiver, :request(request), asker: index) }
+      }
+    }
+    :answer(index, sender, answer) => if @network.delivers() {
+      @clients[index].hear(@now, sender, answer)
+    }
   }
 }
 
@@ -92,12 +114,16 @@ fn Simulation.receivers(self, to: Destination) -> List<MachineId> {
   }
 }
 
-fn Simulation.step(edit self, id: MachineId, input: Input) {
+fn Simulation.send(edit self, take arrival: Event) { @agenda.add(@now + @network.delay(), arrival) }
+
+// `asker` is the client that the input came from, if it's a request.
+fn Simulation.step(edit self, id: MachineId, input: Input, asker: Size? = none) {
   actions = @nodes[id].step(@now, input)
   @history.observe(@now, @nodes[id])
   for action in take actions {
-    if take action is :send(to, message) {
-      @agenda.add(@now + @network.delay(), :packet(id, to, message))
+    match take action {
+      :send(to, message) => @send(:packet(id, to, message))
+      :answer(answer) => @send(:answer(asker else panic("nobody asked"), id, answer))
     }
   }
 

@@ -64,3 +64,35 @@ test "a watcher that restarts finds its own sleepers again" {
   gaps = play([server_and_desk, "down server day 1 02:00 for 1h"]).history.gaps
   expect gaps.size == 1 and gaps[0].recovery == :adopted(0) and 3h < gaps[0].end < 3h + 15m
 }
+
+fn ask(service: Str, time: Str, more: Str = "") -> Client {
+  play([server_and_desk, "request desk {service} day 1 {time}", more]).clients[0]
+}
+
+test "a request is served at once by an awake machine, and after its resume by a sleeping one" {
+  by_day = ask("ssh", "12:00")
+  expect by_day.status is :served(at) and at <= 12h + 100ms and by_day.waker is none
+
+  by_night = ask("ssh", "20:00")
+  expect by_night.status is :served(at) and 20h + 5s < at < 20h + 7s and by_night.waker == 0
+}
+
+test "a service that isn't there is refused by the machine, or by its watcher" {
+  expect ask("web", "12:00").status == :refused(1)
+  expect ask("web", "20:00").status == :refused(0)
+}
+
+test "a client gives up on a machine that's down or unwatched" {
+  expect ask("ssh", "20:00", "down {each("desk", "server")} day 1 19:00").status == :gave_up
+}
+
+test "a request may be cut off by the end of the run, or come after it" {
+  expect ask("ssh", "23:59:58").status == :waiting
+  expect ask("ssh", "24:00").status == :not_started
+}
+
+test "many clients at once are all served" {
+  requests = "request desk ssh day 1 20:00\n".repeat(30)
+  outcome = play([server_and_desk, requests, "loss 10%"])
+  expect outcome.clients.all(asker => asker.status is :served(_))
+}
