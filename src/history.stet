@@ -1,6 +1,6 @@
 // What really happened in a run. It's worked out by looking at each node after each of its steps,
 // so it doesn't depend on what the machines believe.
-import ./messages { MachineId }
+import ./messages { MachineId, Stamp, WakeReason }
 import ./node { Node, Power }
 
 // Why a sleeper's last watcher stopped.
@@ -18,6 +18,9 @@ pub data Gap {
   recovery: Recovery,
 }
 
+// A machine being marked gone, and its real state at the time.
+pub data Verdict { at: Duration, machine: MachineId, watcher: MachineId, truth: Power }
+
 pub data Record {
   power: Power = :awake,
   is_in_use: Bool = false,
@@ -28,9 +31,15 @@ pub data Record {
   watchers: List<MachineId> = [],
   last_lapse: (MachineId, Lapse)? = none,
   unwatched_since: Duration? = none,
+  needless_wakings: List<WakeReason> = [],
+  last_verdict: (Stamp, Power)? = none,  // the machine's own stamp and state at the time
 }
 
-pub type History { pub readonly records: List<Record>, pub readonly gaps: List<Gap> = [] }
+pub type History {
+  pub readonly records: List<Record>,
+  pub readonly gaps: List<Gap> = [],
+  pub readonly verdicts: List<Verdict> = [],
+}
 
 pub fn History.new(machine_count: Size) -> History {
   History { records: List.filled(machine_count, Record {}) }
@@ -101,6 +110,18 @@ fn History.close_gap(edit self, now: Duration, machine: MachineId, recovery: Rec
   start = @records[machine].unwatched_since.take() else return
   (last_watcher, lapse) = @records[machine].last_lapse else panic("a machine slept unaccepted")
   @gaps.push(Gap { machine, start, end: now, last_watcher, lapse, recovery })
+}
+
+pub fn History.add_needless_waking(edit self, machine: MachineId, reason: WakeReason) {
+  @records[machine].needless_wakings.push(reason)
+}
+
+// Machines that slept through a verdict reach it again for themselves. Only the first is kept.
+pub fn History.add_verdict(edit self, now: Duration, watcher: MachineId, subject: Node) {
+  state = (subject.stamp, subject.power)
+  if @records[subject.id].last_verdict == state { return }
+  @records[subject.id].last_verdict = state
+  @verdicts.push(Verdict { at: now, machine: subject.id, watcher, truth: subject.power })
 }
 
 pub fn History.finish(edit self, end: Duration) {

@@ -118,9 +118,15 @@ fn Simulation.send(edit self, take arrival: Event) { @agenda.add(@now + @network
 
 // `asker` is the client that the input came from, if it's a request.
 fn Simulation.step(edit self, id: MachineId, input: Input, asker: Size? = none) {
+  was_asleep = @nodes[id].power is :asleep
   actions = @nodes[id].step(@now, input)
   @history.observe(@now, @nodes[id])
+  if was_asleep and input is :packet(_, :wake(reason)) and not @is_wanted(id) {
+    @history.add_needless_waking(id, reason)
+  }
+
   for action in take actions {
+    if action is :send(_, :gone(machine, _)) { @history.add_verdict(@now, id, @nodes[machine]) }
     match take action {
       :send(to, message) => @send(:packet(id, to, message))
       :answer(answer) => @send(:answer(asker else panic("nobody asked"), id, answer))
@@ -128,6 +134,19 @@ fn Simulation.step(edit self, id: MachineId, input: Input, asker: Size? = none) 
   }
 
   @set_alarm(id)
+}
+
+// Says whether some client is waiting for a service that the machine has.
+fn Simulation.is_wanted(self, id: MachineId) -> Bool {
+  for index, demand in @plan.demands {
+    if demand.request.machine == id
+        and @clients[index].status is :waiting
+        and @plan.machines[id].services.has(demand.request.service) {
+      return true
+    }
+  }
+
+  false
 }
 
 // An alarm that has become too early is left alone, since a node ignores a tick that isn't due.

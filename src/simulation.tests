@@ -1,4 +1,4 @@
-import ./history { Gap }
+import ./history { Gap, Verdict }
 import ./node { Power }
 
 fn play(lines: [Str]) -> Outcome { run(scenario.parse(lines.join("\n"))) }
@@ -95,4 +95,114 @@ test "many clients at once are all served" {
   requests = "request desk ssh day 1 20:00\n".repeat(30)
   outcome = play([server_and_desk, requests, "loss 10%"])
   expect outcome.clients.all(asker => asker.status is :served(_))
+}
+
+test "routine checks are needless wakings, and a waking on demand isn't" {
+  outcome = play([server_and_desk, "request desk ssh day 1 20:00"])
+  expect outcome.history.records[1].needless_wakings == [:routine]
+  expect outcome.history.verdicts == []
+}
+
+test "a sleeper that disappears is marked gone at its next check, or when it's wanted" {
+  (line, first_attempt) = each(
+    ("down desk day 1 01:00", 6h + 10m),
+    ("down desk day 1 08:00", 9h + 15m),
+    ("down desk day 1 01:00\nrequest desk ssh day 1 02:00", 2h),
+  )
+
+  outcome = play([server_and_desk, line])
+  [verdict] = outcome.history.verdicts else panic("expected one verdict")
+  expect verdict is Verdict { machine: 1, watcher: 0, truth: :crashed, .. }
+  expect first_attempt + 30s <= verdict.at < first_attempt + 31s
+  expect outcome.nodes[0].directory.entries[1].state == :gone
+}
+
+test "a machine that crashes while awake is found by probes, and is welcomed back" {
+  outcome = play([server_and_desk, "down desk day 1 12:00 for 1h", "run 14h"])
+  expect outcome.history.verdicts.size == 1 and outcome.history.verdicts[0].at < 12h + 15m
+  expect outcome.nodes[0].directory.entries[1].state == :awake
+}
+
+test "a sleeper that's wrongly marked gone is brought back" {
+  outcome = play([server_and_desk, "loss 50%", "set wake_attempts 1", "set check_every 30m"])
+  expect outcome.history.verdicts.any(verdict => verdict.truth is :asleep)
+  expect outcome.history.records[1].needless_wakings.has(:second_chance)
+  expect not outcome.history.gaps.is_empty()
+  expect outcome.history.gaps.all(gap => gap.lapse == :marked_gone and gap.end - gap.start < 1h)
+}
+
+type Hour = Int where 0 <= it <= 7
+type Hours = Int where 1 <= it <= 4
+type Desk = Int where 0 <= it <= 4
+type Happening = use(Desk, Hour, Hours) | request(Desk, Hour) | down(Desk, Hour, Hours?)
+
+fn small_office(happenings: [Happening], seed: Int, loss: u8) -> Scenario {
+  var lines = List.filled_by(5, id => "machine pc{id} ssh")
+  lines += ["run 10h", "seed {seed}", "loss {loss % 101}%", "set check_every 2h"]
+  for happening in happenings {
+    lines.push(match happening {
+      :use(id, hour, hours) => "use pc{id} day 1 {hour}:00-{hour + hours}:00"
+      :request(id, hour) => "request pc{id} ssh day 1 {hour}:20"
+      :down(id, hour, none) => "down pc{id} day 1 {hour}:40"
+      :down(id, hour, some(hours)) => "down pc{id} day 1 {hour}:40 for {hours}h"
+    })
+  }
+
+  scenario.parse(lines.join("\n"))
+}
+
+test "with no loss and no crash, nothing goes wrong" (happenings: List<Happening>, seed: Int) {
+  outcome = run(small_office(happenings.filter(each => each is not :down(_, _, _)), seed, 0))
+  expect outcome.history.gaps == [] and outcome.history.verdicts == []
+  expect outcome.clients.all(asker => asker.status is :served(_))
+  expect outcome.history.records.all(record => record.needless_wakings.all(why => why == :routine))
+}
+
+test "with no loss, only a machine that was down is marked gone" (
+  happenings: List<Happening>,
+  seed: Int,
+) {
+  outcome = run(small_office(happenings, seed, 0))
+  expect outcome.history.verdicts.all(verdict => verdict.truth is :crashed)
+}
+
+test "whatever is lost, only a crash or a verdict leaves a sleeper unwatched" (
+  happenings: List<Happening>,
+  seed: Int,
+  loss: u8,
+) {
+  outcome = run(small_office(happenings, seed, loss))
+  has_crashes = happenings.any(each => each is :down(_, _, _))
+  expect has_crashes or outcome.history.gaps.all(gap => {
+    outcome.history.verdicts.any(
+      verdict => verdict.machine == gap.machine and verdict.at <= gap.start
+    )
+  })
+}
+
+test "the hours add up to those in the schedules" (
+  happenings: List<Happening>,
+  seed: Int,
+  loss: u8,
+) {
+  outcome = run(small_office(happenings, seed, loss))
+  for id, record in outcome.history.records {
+    idle_minutes = List.filled_by(600, minute => minute).count(minute => {
+      not happenings.any(happening => match happening {
+        :use(desk, hour, hours) => desk == id and 60 * hour <= minute < 60 * (hour + hours)
+        :down(desk, hour, hours) =>
+          desk == id and 0 <= minute - 60 * hour - 40 < 60 * (hours else 10)
+        :request(_, _) => false
+      })
+    })
+
+    unwatched = outcome.history.gaps.sum(gap => if gap.machine == id {
+      (gap.end - gap.start).micros()
+    } else {
+      0
+    })
+
+    expect record.idle == 1m * idle_minutes
+    expect 1us * unwatched <= record.slept <= record.idle
+  }
 }
