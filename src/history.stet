@@ -4,7 +4,11 @@ import ./messages { MachineId, Stamp, WakeReason }
 import ./node { Node, Power }
 
 // Why a sleeper's last watcher stopped.
-pub type Lapse = crashed | marked_gone | gave_way
+pub table Lapse | label: Str {
+  crashed       | "crashed"
+  marked_gone   | "marked it gone"
+  gave_way      | "left it to a watcher that had stopped"
+}
 
 pub type Recovery = adopted(by: MachineId) | woke | went_down | run_ended
 

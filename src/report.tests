@@ -1,0 +1,75 @@
+fn report_of(text: Str) -> Text {
+  plan = scenario.parse(text)
+  write(plan, simulation.run(plan))
+}
+
+test "a lone machine that's always in use has nothing to report" {
+  expect report_of("machine ann\nuse ann daily 00:00-24:00") == """
+    1 machine at day 2 00:00:00, with 0% loss and seed 1
+
+    Machine  Really  Presumed  Watcher  Idle hours  Hours slept  Needless wakings
+    ann      awake   awake     -               0.0          0.0                 0
+
+    Sleep gained: 0.0 of 0.0 idle hours
+    Needless wakings: none
+
+    Unwatched periods: none
+
+    Marked gone: none
+
+    Requests: none
+
+    """
+}
+
+test "a report has every section" {
+  text = """
+    machine ann
+    machine bob ssh
+    machine cy
+    use ann daily 00:00-24:00
+    use cy day 1 09:00-10:00
+    request bob web day 1 21:00
+    request bob ssh day 1 08:00
+    request bob ssh day 2 08:00
+    down cy day 1 08:30
+    down ann day 1 22:00
+    """
+
+  expect report_of(text) == """
+    3 machines at day 2 00:00:00, with 0% loss and seed 1
+
+    Machine  Really  Presumed  Watcher  Idle hours  Hours slept  Needless wakings
+    ann      down    -         -               0.0          0.0                 0
+    bob      asleep  -         -              24.0         23.6                 3
+    cy       down    -         -               8.5          8.3                 1
+
+    Sleep gained: 31.9 of 32.5 idle hours (98%)
+    Needless wakings: 4 (routine check 4)
+
+    Unwatched periods: 1
+      day 1 22:00:00  bob  for 2:00:00  after ann crashed  until the run ended
+
+    Marked gone: 1
+      day 1 09:15:30  cy  by ann  rightly
+
+    Requests: 2
+      day 1 08:00:00  bob  ssh  served in 6.0s, after ann answered for it
+      day 1 21:00:00  bob  web  refused by ann: no such service
+
+    """
+}
+
+test "each opinion is counted, when neighbors have yet to hear that a machine has woken" {
+  text = """
+    machine ann
+    machine bob
+    machine cy
+    use ann daily 00:00-24:00
+    use bob day 1 01:00-02:00
+    use cy day 1 01:30-02:00
+    run 90m1us
+    """
+
+  expect report_of(text).contains("cy       awake   asleep 2, awake 1  ann")
+}
