@@ -24,7 +24,7 @@ pub fn write(plan: Scenario, outcome: Outcome) -> Text {
   sections.join("\n")
 }
 
-pub table power_name(power: Power) -> Str {
+table power_name(power: Power) -> Str {
   :awake       => "awake"
   :asleep      => "asleep"
   :resuming(_) => "resuming"

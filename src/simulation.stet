@@ -28,6 +28,7 @@ type Simulation {
   nodes: List<Node>,
   alarms: List<Duration?>,  // each node's earliest alarm on the agenda
   clients: List<Client>,
+  asking: Set<Size> = Set(),  // the clients that sent a request at their last turn
   history: History,
 }
 
@@ -82,8 +83,11 @@ fn Simulation.handle(edit self, event: Event) {
       }
     }
     :client_turn(index) => if @clients[index].should_send(@now, @plan.policy) {
+      @asking.add(index)
       @send(:request(index))
       @agenda.add(@now + @plan.policy.reply_wait, event)
+    } else {
+      @asking.swap_remove(index)
     }
     :request(index) => {
       request = @plan.demands[index].request
@@ -138,15 +142,12 @@ fn Simulation.step(edit self, id: MachineId, input: Input, asker: Size? = none) 
 
 // Says whether some client is waiting for a service that the machine has.
 fn Simulation.is_wanted(self, id: MachineId) -> Bool {
-  for index, demand in @plan.demands {
-    if demand.request.machine == id
-        and @clients[index].status is :waiting
-        and @plan.machines[id].services.has(demand.request.service) {
-      return true
-    }
-  }
-
-  false
+  @asking.any(index => {
+    request = @plan.demands[index].request
+    request.machine == id
+      and @clients[index].status is :waiting
+      and @plan.machines[id].services.has(request.service)
+  })
 }
 
 // An alarm that has become too early is left alone, since a node ignores a tick that isn't due.
