@@ -74,6 +74,8 @@ pub fn Node.new(
 }
 
 pub fn Node.step(edit self, now: Duration, input: Input) -> List<Action> {
+  claim @id == old @id and @policy == old @policy
+
   // It falls asleep exactly when its successor accepts its open offer.
   claim (old @power is not :asleep and @power is :asleep)
     == (old @handover is some(open) and accepts(input, open))
@@ -104,6 +106,14 @@ pub fn Node.step(edit self, now: Duration, input: Input) -> List<Action> {
         or result.has(:send(:everyone, :gone(machine, watch.duty.stamp)))
         or (input is :packet(rival, :watching(duties)) and @loses(watch.duty, rival, duties))
     }
+  }
+
+  // When it hears another watcher, it keeps only the sleepers for which it outranks that one.
+  claim if input is :packet(rival, :watching(duties)) { @keeps_only_what_it_wins(rival, duties) }
+
+  // A sleeper's answer ends the watch, and with it the wake attempts.
+  claim if input is :packet(sender, :awake(stamp)) and sender != @id {
+    if @watchlist.watches.get(sender) is some(watch) { watch.duty.stamp >= stamp }
   }
 
   // It marks a machine gone only if it has just said so, or has just been told so.
@@ -286,6 +296,14 @@ spec fn Node.loses(self, duty: Duty, rival: MachineId, rival_duties: [Duty]) -> 
   }
 }
 
+spec fn Node.keeps_only_what_it_wins(self, rival: MachineId, rival_duties: [Duty]) -> Bool {
+  every theirs in rival_duties {
+    if @watchlist.watches.get(theirs.machine) is some(watch) {
+      outranks(@id, watch.duty, rival, theirs)
+    }
+  }
+}
+
 // Where both machines watch a sleeper, the one that stays says so, in case the other hasn't heard.
 fn Node.hear_watcher(edit self, rival: MachineId, duties: [Duty]) -> List<Action> {
   var kept = List<Duty>()
@@ -294,6 +312,7 @@ fn Node.hear_watcher(edit self, rival: MachineId, duties: [Duty]) -> List<Action
       @watchlist.watches.get(machine) == watch or @loses(watch.duty, rival, duties[..at])
     }
 
+    invariant @keeps_only_what_it_wins(rival, duties[..at])
     invariant @watchlist.has_no_attempt_since(old @watchlist)
 
     @learn(duty.machine, duty.stamp, :asleep(duty.note))
