@@ -73,3 +73,17 @@ test "each opinion is counted, when neighbors have yet to hear that a machine ha
 
   expect report_of(text).contains("cy       awake   asleep 2, awake 1  ann")
 }
+
+test "a wrong verdict says what the machine was really doing" {
+  text = """
+    machine ann
+    machine bob
+    use ann daily 00:00-24:00
+    set resume_time 1h
+    run 7h
+    """
+
+  printed = report_of(text)
+  expect printed.contains("bob      resuming  gone")
+  expect printed.contains("day 1 06:10:30  bob  by ann  wrongly: it was resuming\n")
+}

@@ -69,3 +69,36 @@ test "a damaged file is read or refused, and never panics" (position: u16, new_b
   scenario = parse(bytes.utf8_lossy()) catch _ { return }
   expect not scenario.machines.is_empty()
 }
+
+test "each setting changes its own field" {
+  text = """
+    machine ann
+    set idle_after 1s
+    set linger 2s
+    set resume_time 3s
+    set handover_retry 4s
+    set hello_every 5s
+    set probe_every 6s
+    set check_every 7s
+    set overdue_after 8s
+    set reply_wait 9s
+    set probe_attempts 1
+    set wake_attempts 2
+    set request_attempts 3
+    """
+
+  expect parse(text).policy == Policy {
+    idle_after: 1s,
+    linger: 2s,
+    resume_time: 3s,
+    handover_retry: 4s,
+    hello_every: 5s,
+    probe_every: 6s,
+    check_every: 7s,
+    overdue_after: 8s,
+    reply_wait: 9s,
+    probe_attempts: 1,
+    wake_attempts: 2,
+    request_attempts: 3,
+  }
+}
