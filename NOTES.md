@@ -19,3 +19,23 @@
    whole series of wake attempts that goes unanswered.
 5. A machine never sleeps while someone is using it.
 6. The same scenario and seed always give the same report.
+
+## Other rules that a user would notice
+- A machine's expected waking time is the start of its next scheduled use.
+- A user wakes a machine at once. Only a wake packet takes `resume_time`.
+- Serving a request counts as a use, so the machine stays up for `idle_after`.
+- A crash loses a machine's sleepers, but not what it presumes. It restarts awake.
+- A machine that has just woken or restarted presumes what it did before, until it hears otherwise.
+  So it may adopt a machine that the others had marked gone, which is then presumed asleep again
+  until its check fails.
+- A machine that falls silent without leaving a note is checked at once, and a request for any
+  service gets an answer from its finder.
+- Other machines take a watcher's word that a sleeper is gone, unless they watch it themselves.
+- A machine that's marked gone is still probed, and gets one wake packet each time that nobody
+  answers. So a wrong verdict is undone.
+- A sleeper is unwatched when no awake machine answers for it. One that's down doesn't count.
+- A waking is needless if no client is waiting for one of that machine's services.
+- Idle hours are those when a machine is neither in use nor down.
+- The report lists a verdict once, until the machine has spoken or changed state, however many
+  neighbors reach it. It leaves out requests that come after the end of the run.
+- Overlapping uses or outages count once. If a line such as `run` is repeated, the last one counts.
