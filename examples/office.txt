@@ -16,7 +16,7 @@ use eve weekdays 13:00-23:00
 use bob day 2 21:00-23:30
 
 request ann files day 1 22:30  # wakes ann
-request cy  web   day 2 03:00  # cy has no such service, so it sleeps on
+request cy  web   day 2 03:00  # cy has no such service, so this wakes nobody
 
 down dee day 1 20:00           # taken away in its sleep
 request dee ssh day 2 02:00

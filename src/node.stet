@@ -75,6 +75,7 @@ pub fn Node.new(
 
 pub fn Node.step(edit self, now: Duration, input: Input) -> List<Action> {
   claim @id == old @id and @policy == old @policy
+  claim @is_in_use == (input is :user_arrived or (old @is_in_use and input is not :user_left(_)))
 
   // It falls asleep exactly when its successor accepts its open offer.
   claim (old @power is not :asleep and @power is :asleep)
