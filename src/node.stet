@@ -77,9 +77,40 @@ pub fn Node.step(edit self, now: Duration, input: Input) -> List<Action> {
   claim @id == old @id and @policy == old @policy
   claim @is_in_use == (input is :user_arrived or (old @is_in_use and input is not :user_left(_)))
 
+  // It's down exactly from a crash until a restart.
+  claim (@power is :crashed)
+    == (input is :crash or (old @power is :crashed and input is not :restart))
+
   // It falls asleep exactly when its successor accepts its open offer.
   claim (old @power is not :asleep and @power is :asleep)
     == (old @handover is some(open) and accepts(input, open))
+
+  // So it has no third way to stop watching its sleepers.
+  claim if old @power is :awake { @power is :awake | :asleep | :crashed }
+
+  // Only a user, a wake packet or a crash ends a sleep, and each of them does.
+  claim if old @power is :asleep {
+    match input {
+      :user_arrived => @power is :awake
+      :packet(_, :wake(_)) => @power is :resuming(until) and until == now + @policy.resume_time
+      :crash => @power is :crashed
+      else => @power is :asleep and @stamp == old @stamp and result.is_empty()
+    }
+  }
+
+  // More wake packets can't put off a resume, and a machine that has come up tells everyone.
+  claim if old @power is :resuming(until) and input is not :crash {
+    @power
+      == if input is :user_arrived or (input is :tick and now >= until) {
+        :awake
+      } else {
+        old @power
+      }
+  }
+
+  claim if old @power is not :awake and @power is :awake {
+    @stamp > old @stamp and result.has(:send(:everyone, :awake(@stamp)))
+  }
 
   // An offer is opened by sending it, under a stamp that no earlier offer had.
   claim @stamp >= old @stamp
