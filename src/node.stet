@@ -50,7 +50,8 @@ pub type Node {
   // An open offer holds the machine itself and every sleeper that it has now. So whatever adds a
   // sleeper has to withdraw the offer first.
   claim if @handover is some(open) {
-    open.offer.duties.has(Duty { machine: @id, stamp: @stamp, note: open.note })
+    open.offer.stamp == @stamp
+      and open.offer.duties.has(Duty { machine: @id, stamp: @stamp, note: open.note })
       and every _, watch in @watchlist.watches { open.offer.duties.has(watch.duty) }
   }
 
@@ -100,12 +101,11 @@ pub fn Node.step(edit self, now: Duration, input: Input) -> List<Action> {
 
   // More wake packets can't put off a resume, and a machine that has come up tells everyone.
   claim if old @power is :resuming(until) and input is not :crash {
-    @power
-      == if input is :user_arrived or (input is :tick and now >= until) {
-        :awake
-      } else {
-        old @power
-      }
+    if input is :user_arrived or (input is :tick and now >= until) {
+      @power is :awake
+    } else {
+      @power == old @power
+    }
   }
 
   claim if old @power is not :awake and @power is :awake {
@@ -117,6 +117,11 @@ pub fn Node.step(edit self, now: Duration, input: Input) -> List<Action> {
   claim if @handover is some(open) and @handover != old @handover {
     result.has(:send(:machine(open.successor), :offer(open.offer)))
       and open.offer.stamp > old @stamp
+  }
+
+  // The offer may have been accepted, so a machine that drops it and stays up tells everyone.
+  claim if old @handover is some(open) and @handover != old @handover and @power is :awake {
+    @stamp > open.offer.stamp and result.has(:send(:everyone, :awake(@stamp)))
   }
 
   // It only accepts an offer if it takes responsibility for every sleeper in it.
@@ -142,6 +147,15 @@ pub fn Node.step(edit self, now: Duration, input: Input) -> List<Action> {
 
   // When it hears another watcher, it keeps only the sleepers for which it outranks that one.
   claim if input is :packet(rival, :watching(duties)) { @keeps_only_what_it_wins(rival, duties) }
+
+  // An awake machine answers each wake packet, and each probe for itself, under a new stamp.
+  claim if old @power is :awake and input is :packet(asker, message) {
+    if message is :wake(_) or message == :probe(@id) {
+      @stamp > old @stamp
+        and (result == [:send(:machine(asker), :awake(@stamp))]
+          or result == [:send(:everyone, :awake(@stamp))])
+    }
+  }
 
   // A sleeper's answer ends the watch, and with it the wake attempts.
   claim if input is :packet(sender, :awake(stamp)) and sender != @id {
@@ -225,7 +239,7 @@ fn Node.receive(edit self, now: Duration, sender: MachineId, message: Message) -
     :accepted(stamp) => return @sleep_if_relieved(sender, stamp)
     :wake(_) => {
       @stay_up_until(now + @policy.linger)
-      return [:send(:machine(sender), @say_awake())]
+      return @reply_awake(sender)
     }
     :gone(machine, stamp) => @hear_gone(machine, stamp)
     :probe(machine) => return @answer_probe(sender, machine)
@@ -304,6 +318,11 @@ fn Node.say_awake(edit self) -> Message {
   @stamp += 1
   @directory.record(@id, @stamp, :awake)
   :awake(@stamp)
+}
+
+// Answers a probe or a wake packet. If that withdraws an offer, the successor has to hear it too.
+fn Node.reply_awake(edit self, asker: MachineId) -> List<Action> {
+  if @handover is none { [:send(:machine(asker), @say_awake())] } else { @withdraw_offer() }
 }
 
 // Tells everyone that this machine is awake, and whom it's watching.

@@ -233,3 +233,12 @@ test "a machine that adopted a sleeper by mistake gives way, whichever of the tw
   _ = cy.hear(2h, 1, from_bob)
   expect bob.sleepers() == [0] and cy.sleepers() == []
 }
+
+test "a machine that's probed or woken during a handover tells its successor too" {
+  var ann = machine(0), bob = busy_machine(1)
+  accepted = bob.hear(1h, 0, ann.offer_to(1, 1h))
+  answer = ann.step(1h, :packet(2, each(:probe(0), :wake(:silent))))
+  _ = ann.hear(1h, 1, accepted)
+  _ = bob.hear(1h, 0, answer)
+  expect ann.power == :awake and bob.sleepers() == [] and bob.presumes(0) == :awake
+}

@@ -15,7 +15,7 @@ fn Node.start_probe_round(edit self, now: Duration) {
 }
 
 fn Node.answer_probe(edit self, prober: MachineId, target: MachineId) -> List<Action> {
-  if target == @id { return [:send(:machine(prober), @say_awake())] }
+  if target == @id { return @reply_awake(prober) }
 
   watch = @watchlist.watches.get(target) else return []
   [:send(:machine(prober), :watching([watch.duty]))]
