@@ -48,6 +48,12 @@ fn Node.consider_offer(edit self, now: Duration, sender: MachineId, offer: Offer
   for at, duty in offer.duties {
     invariant @watchlist.has_no_attempt_since(old @watchlist)
     invariant every machine, _ in (old @watchlist).watches { @watchlist.watches.has(machine) }
+    invariant @directory.has_only_learned(old @directory, offer.duties)
+    invariant every machine, watch in @watchlist.watches {
+      (old @watchlist).has_note_of(watch.duty)
+        or describes(offer.duties, machine, entry_for(watch.duty))
+    }
+
     invariant every earlier in offer.duties[..at] { @has_inherited(earlier) }
 
     @inherit(duty)

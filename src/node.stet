@@ -3,7 +3,7 @@
 part handover, probing, waking
 
 import random
-import ./directory { Directory, Presumed }
+import ./directory { Directory, Entry, Presumed, describes, entry_for, tells }
 import ./messages { Action, Duty, MachineId, Message, Note, Offer, Request, Stamp }
 import ./policy { Policy }
 import ./series { Series }
@@ -62,6 +62,8 @@ pub fn Node.new(
   policy: Policy,
   seed: Int,
 ) -> Node {
+  claim result.id == id and result.services == services and result.policy == policy
+
   Node {
     id,
     policy,
@@ -75,7 +77,8 @@ pub fn Node.new(
 }
 
 pub fn Node.step(edit self, now: Duration, input: Input) -> List<Action> {
-  claim @id == old @id and @policy == old @policy
+  claim @id == old @id and @policy == old @policy and @services == old @services
+  claim @expected_use == if input is :user_left(back) { back } else { old @expected_use }
   claim @is_in_use == (input is :user_arrived or (old @is_in_use and input is not :user_left(_)))
 
   // It's down exactly from a crash until a restart.
@@ -119,6 +122,17 @@ pub fn Node.step(edit self, now: Duration, input: Input) -> List<Action> {
       and open.offer.stamp > old @stamp
   }
 
+  // Its own note has all its services and its expected waking time, and everyone gets a copy.
+  claim if @handover is some(open) and @handover != old @handover {
+    open.note.services == @services
+      and open.note.wakes_at == @expected_use
+      and open.note.left_at == now
+  }
+
+  claim if old @handover is some(open) and @power is :asleep {
+    @stamp == old @stamp and result == [:send(:everyone, :goodnight(@stamp, open.note))]
+  }
+
   // The offer may have been accepted, so a machine that drops it and stays up tells everyone.
   claim if old @handover is some(open) and @handover != old @handover and @power is :awake {
     @stamp > open.offer.stamp and result.has(:send(:everyone, :awake(@stamp)))
@@ -132,6 +146,15 @@ pub fn Node.step(edit self, now: Duration, input: Input) -> List<Action> {
         and @power is :awake
         and every duty in offer.duties { @has_inherited(duty) }
     }
+  }
+
+  // It keeps each sleeper's note just as it was offered, or as its directory had it at the
+  // adoption.
+  claim every machine, watch in @watchlist.watches {
+    (old @watchlist).has_note_of(watch.duty)
+      or (input is :packet(_, :offer(offer))
+        and describes(offer.duties, machine, entry_for(watch.duty)))
+      or (input is :tick and (old @directory).adoption_entry(machine) == entry_for(watch.duty))
   }
 
   // While it stays awake, it lets go of a sleeper only if that has been awake since, is gone, or
@@ -160,6 +183,19 @@ pub fn Node.step(edit self, now: Duration, input: Input) -> List<Action> {
   // A sleeper's answer ends the watch, and with it the wake attempts.
   claim if input is :packet(sender, :awake(stamp)) and sender != @id {
     if @watchlist.watches.get(sender) is some(watch) { watch.duty.stamp >= stamp }
+  }
+
+  // It makes nothing up. What it presumes of another machine is what it was told, unless it has
+  // just adopted that machine or given up on it.
+  claim @directory.entries.size == old @directory.entries.size
+  claim every machine, entry in @directory.entries {
+    entry == (old @directory).entries[machine]
+      or (input is :packet(sender, message) and tells(sender, message, machine, entry))
+      or (machine == @id
+        and @stamp > old @stamp
+        and entry == Entry { stamp: @stamp, state: :awake })
+      or (input is :tick and (old @directory).adoption_entry(machine) == entry)
+      or (entry.state is :gone and result.has(:send(:everyone, :gone(machine, entry.stamp))))
   }
 
   // It marks a machine gone only if it has just said so, or has just been told so.
@@ -365,6 +401,8 @@ fn Node.hear_watcher(edit self, rival: MachineId, duties: [Duty]) -> List<Action
 
     invariant @keeps_only_what_it_wins(rival, duties[..at])
     invariant @watchlist.has_no_attempt_since(old @watchlist)
+    invariant every _, watch in @watchlist.watches { (old @watchlist).has_note_of(watch.duty) }
+    invariant @directory.has_only_learned(old @directory, duties)
 
     @learn(duty.machine, duty.stamp, :asleep(duty.note))
     if @watchlist.meet(@id, rival, duty) == :stay {

@@ -40,6 +40,13 @@ pub spec fn Watchlist.covers(self, duty: Duty) -> Bool {
       or (watch.duty.stamp == duty.stamp and watch.duty.term >= duty.term))
 }
 
+// Says whether the list has this very sleep, with the same note.
+pub spec fn Watchlist.has_note_of(self, duty: Duty) -> Bool {
+  @watches.get(duty.machine) is some(watch)
+    and watch.duty.stamp == duty.stamp
+    and watch.duty.note == duty.note
+}
+
 // Says whether each series of wake attempts has yet to begin, or stands just as it did `before`.
 pub spec fn Watchlist.has_no_attempt_since(self, before: Watchlist) -> Bool {
   every machine, watch in @watches {
