@@ -47,6 +47,9 @@ pub type Node {
   // Only an awake machine has sleepers.
   claim if @power is not :awake { @watchlist.watches.is_empty() and @handover is none }
 
+  // It doesn't probe for its own sleepers, so it never adopts one of them.
+  claim every machine, _ in @probes { not @watchlist.watches.has(machine) }
+
   // An open offer holds the machine itself and every sleeper that it has now. So whatever adds a
   // sleeper has to withdraw the offer first.
   claim if @handover is some(open) {
@@ -168,8 +171,38 @@ pub fn Node.step(edit self, now: Duration, input: Input) -> List<Action> {
     }
   }
 
-  // When it hears another watcher, it keeps only the sleepers for which it outranks that one.
-  claim if input is :packet(rival, :watching(duties)) { @keeps_only_what_it_wins(rival, duties) }
+  // When it hears another watcher, it keeps just the sleepers for which it outranks that one.
+  claim if input is :packet(rival, :watching(duties)) {
+    @keeps_only_what_it_wins(rival, duties) and every machine, watch in (old @watchlist).watches {
+      @watchlist.watches.get(machine) == watch or @loses(watch.duty, rival, duties)
+    }
+  }
+
+  // It then tells that one of each sleeper that they share and it has kept.
+  claim if input is :packet(rival, :watching(duties)) {
+    every theirs in duties {
+      if @watchlist.watches.get(theirs.machine) is some(watch) {
+        result is [:send(to, :watching(kept))] and to == :machine(rival) and kept.has(watch.duty)
+      }
+    }
+  }
+
+  // Whatever it says that it's watching is its duty as it stands.
+  claim every action in result {
+    if action is :send(_, :watching(duties)) {
+      every duty in duties { @watchlist.holds(duty) }
+    }
+  }
+
+  // It only puts off its next announcement by making one, which names every sleeper.
+  claim if @next_hello != old @next_hello {
+    @next_hello == now + @policy.hello_every and @announces_every_sleeper(result)
+  }
+
+  // A tick makes that announcement when its turn has come.
+  claim if input is :tick and old @power is :awake and (old self).alarm() == old @next_hello {
+    now < old @next_hello or @announces_every_sleeper(result)
+  }
 
   // An awake machine answers each wake packet, and each probe for itself, under a new stamp.
   claim if old @power is :awake and input is :packet(asker, message) {
@@ -292,6 +325,11 @@ fn sooner(first: Alarm, second: Alarm) -> Alarm {
 }
 
 fn Node.next_task(self) -> Alarm? {
+  claim if @power is :awake {
+    result is some(first)
+      and (first.at < @next_hello or first == Alarm { at: @next_hello, task: :hello })
+  }
+
   if @power is :resuming(until) { return Alarm { at: until, task: :resume } }
   if @power is not :awake { return none }
 
@@ -313,7 +351,17 @@ fn Node.next_task(self) -> Alarm? {
 }
 
 // Returns when the node next needs a tick, which may be at once. Each tick does one task.
-pub fn Node.alarm(self) -> Duration? { @next_task()?.at }
+pub fn Node.alarm(self) -> Duration? {
+  // It never misses an announcement, a wake attempt or the end of a resume.
+  claim if @power is :resuming(until) { result == until }
+  claim if @power is :awake {
+    result is some(at)
+      and at <= @next_hello
+      and every _, watch in @watchlist.watches { at <= watch.series.due }
+  }
+
+  @next_task()?.at
+}
 
 fn Node.tick(edit self, now: Duration) -> List<Action> {
   next = @next_task() else return []
@@ -370,6 +418,14 @@ fn Node.hello(edit self, now: Duration) -> List<Action> {
   actions
 }
 
+spec fn Node.announces_every_sleeper(self, actions: [Action]) -> Bool {
+  actions.has(:send(:everyone, :awake(@stamp)))
+    and (@watchlist.watches.is_empty() or any action in actions {
+      action is :send(:everyone, :watching(duties))
+        and every _, watch in @watchlist.watches { duties.has(watch.duty) }
+    })
+}
+
 fn Node.learn(edit self, machine: MachineId, stamp: Stamp, state: Presumed) {
   if machine == @id { return }
   @directory.record(machine, stamp, state)
@@ -393,7 +449,6 @@ spec fn Node.keeps_only_what_it_wins(self, rival: MachineId, rival_duties: [Duty
 
 // Where both machines watch a sleeper, the one that stays says so, in case the other hasn't heard.
 fn Node.hear_watcher(edit self, rival: MachineId, duties: [Duty]) -> List<Action> {
-  var kept = List<Duty>()
   for at, duty in duties {
     invariant every machine, watch in (old @watchlist).watches {
       @watchlist.watches.get(machine) == watch or @loses(watch.duty, rival, duties[..at])
@@ -405,10 +460,9 @@ fn Node.hear_watcher(edit self, rival: MachineId, duties: [Duty]) -> List<Action
     invariant @directory.has_only_learned(old @directory, duties)
 
     @learn(duty.machine, duty.stamp, :asleep(duty.note))
-    if @watchlist.meet(@id, rival, duty) == :stay {
-      kept.push(@watchlist.watches[duty.machine].duty)
-    }
+    _ = @watchlist.meet(@id, rival, duty)
   }
 
+  kept = duties.filter_map(duty => @watchlist.watches.get(duty.machine)?.duty)
   if kept.is_empty() { [] } else { [:send(:machine(rival), :watching(kept))] }
 }

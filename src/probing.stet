@@ -37,7 +37,7 @@ fn Node.try_probing(edit self, now: Duration, target: MachineId) -> List<Action>
 // Nobody answers for `target`. If it's thought to be gone, one more wake packet costs nothing, and
 // brings it back if that was a mistake. Otherwise this machine becomes its watcher.
 fn Node.handle_silence(edit self, target: MachineId) -> List<Action> {
-  proved require @power is :awake
+  proved require @power is :awake and not @probes.has(target) and not @watchlist.watches.has(target)
 
   entry = @directory.entries[target]
   note: Frozen<Note>? = match entry.state {

@@ -40,6 +40,10 @@ pub spec fn Watchlist.covers(self, duty: Duty) -> Bool {
       or (watch.duty.stamp == duty.stamp and watch.duty.term >= duty.term))
 }
 
+pub spec fn Watchlist.holds(self, duty: Duty) -> Bool {
+  @watches.get(duty.machine) is some(watch) and watch.duty == duty
+}
+
 // Says whether the list has this very sleep, with the same note.
 pub spec fn Watchlist.has_note_of(self, duty: Duty) -> Bool {
   @watches.get(duty.machine) is some(watch)
