@@ -1,6 +1,6 @@
 // The rules that each machine follows. A node uses no clock and no network: `step` takes the time
 // and one input, and returns what to send.
-part handover, probing, waking
+part handover, pairs, probing, waking
 
 import random
 import ./directory { Directory, Entry, Presumed, describes, entry_for, tells }
@@ -141,6 +141,16 @@ pub fn Node.step(edit self, now: Duration, input: Input) -> List<Action> {
     @stamp > open.offer.stamp and result.has(:send(:everyone, :awake(@stamp)))
   }
 
+  // It stays up for a neighbor unless it's drowsy itself, and the neighbor is listed first.
+  claim if old @power is :awake and input is :packet(neighbor, message) {
+    stays_up = @is_in_use or now < old @drowsy_at or @id < neighbor
+    match message {
+      :seeking => result.has(:send(:machine(neighbor), :willing)) == stays_up
+      :offer(offer) => result.has(:send(:machine(neighbor), :accepted(offer.stamp))) == stays_up
+      else => true
+    }
+  }
+
   // It only accepts an offer if it takes responsibility for every sleeper in it.
   claim every action in result {
     if action is :send(_, :accepted(stamp)) {
@@ -178,7 +188,12 @@ pub fn Node.step(edit self, now: Duration, input: Input) -> List<Action> {
     }
   }
 
-  // It then tells that one of each sleeper that they share and it has kept.
+  // That gives it no new duty, and its only answer names the shared sleepers that it has kept.
+  claim if input is :packet(_, :watching(_)) {
+    result is [] | [:send(_, :watching(_))]
+      and every _, watch in @watchlist.watches { (old @watchlist).holds(watch.duty) }
+  }
+
   claim if input is :packet(rival, :watching(duties)) {
     every theirs in duties {
       if @watchlist.watches.get(theirs.machine) is some(watch) {
@@ -456,7 +471,7 @@ fn Node.hear_watcher(edit self, rival: MachineId, duties: [Duty]) -> List<Action
 
     invariant @keeps_only_what_it_wins(rival, duties[..at])
     invariant @watchlist.has_no_attempt_since(old @watchlist)
-    invariant every _, watch in @watchlist.watches { (old @watchlist).has_note_of(watch.duty) }
+    invariant every _, watch in @watchlist.watches { (old @watchlist).holds(watch.duty) }
     invariant @directory.has_only_learned(old @directory, duties)
 
     @learn(duty.machine, duty.stamp, :asleep(duty.note))

@@ -1,0 +1,58 @@
+// Two machines that follow `step` agree on which of them stays. These functions carry the packets
+// between the two, and are only here to be proved, for any states that the machines may be in.
+part of node
+
+// One watcher names a sleeper that both have, in any list of its duties. If that packet and its
+// answer arrive, exactly one of them is left watching.
+pub fn two_watchers_agree(
+  take first: Node,
+  take second: Node,
+  sleeper: MachineId,
+  said: List<Duty>,
+  now: Duration,
+) -> Bool {
+  require first.id != second.id
+  require first.watchlist.watches.has(sleeper), second.watchlist.watches.has(sleeper)
+  require said.has(first.watchlist.watches[sleeper].duty)
+  proved require every duty in said { first.watchlist.holds(duty) }
+  claim result
+
+  spec ours = first.watchlist.watches[sleeper].duty
+  spec theirs = second.watchlist.watches[sleeper].duty
+  spec first_wins = outranks(first.id, ours, second.id, theirs)
+  prove outranks(second.id, theirs, first.id, ours) != first_wins
+  prove second.loses(theirs, first.id, said) == first_wins
+  answer = second.step(now, :packet(first.id, :watching(said)))
+  prove second.watchlist.watches.has(sleeper) != first_wins
+  prove first_wins or second.watchlist.holds(theirs)
+  if answer is [:send(to, message)] and to == :machine(first.id) {
+    prove message is :watching(kept) and first.loses(ours, second.id, kept) != first_wins
+    _ = first.step(now, :packet(second.id, message))
+    prove first.watchlist.watches.has(sleeper) == first_wins
+  }
+
+  first.watchlist.watches.has(sleeper) != second.watchlist.watches.has(sleeper)
+}
+
+// Two drowsy machines offer their sleepers to each other at once. If every packet arrives, one of
+// them falls asleep and the other stays up.
+pub fn two_drowsy_machines_agree(take first: Node, take second: Node, now: Duration) -> Bool {
+  require first.id != second.id
+  require first.power is :awake, first.is_drowsy(now), first.handover is none
+  require second.power is :awake, second.is_drowsy(now), second.handover is none
+  claim result
+
+  [:send(_, :offer(from_first))] = first.step(now, :packet(second.id, :willing)) else return false
+  [:send(_, :offer(from_second))] = second.step(now, :packet(first.id, :willing)) else return false
+  to_first = second.step(now, :packet(first.id, :offer(from_first)))
+  to_second = first.step(now, :packet(second.id, :offer(from_second)))
+  if to_first.has(:send(:machine(first.id), :accepted(from_first.stamp))) {
+    _ = first.step(now, :packet(second.id, :accepted(from_first.stamp)))
+  }
+
+  if to_second.has(:send(:machine(second.id), :accepted(from_second.stamp))) {
+    _ = second.step(now, :packet(first.id, :accepted(from_second.stamp)))
+  }
+
+  (first.power, second.power) is (:awake, :asleep) | (:asleep, :awake)
+}
