@@ -125,8 +125,55 @@ test "no sleeper loses its watcher, and none is marked gone early" (
   _ = play(seed, machine_count, has_crashes)
 }
 
-test "these runs do reach sleeps and verdicts" {
+test "these runs do reach sleeps, verdicts and double watches" {
   offices = List.filled_by(50, seed => play(seed, 4, false))
   expect offices.sum(office => office.sleep_count) > 200
   expect offices.sum(office => office.gone_count) > 20
+  expect offices.count(office => office.nodes.any(each => office.watcher_count(each.id) > 1)) > 2
+}
+
+// From here on nothing is lost or late. Each second, the machines do their tasks, and every new
+// packet arrives.
+fn Office.run_calmly(edit self, seconds: Int) {
+  for _ in 0..seconds {
+    @now += 1s
+    for id in 0..@nodes.size {
+      while @nodes[id].alarm() is some(at) and at <= @now {
+        @sent.clear()
+        @step(id, :tick)
+        @deliver_all()
+      }
+    }
+  }
+}
+
+fn Office.deliver_all(edit self) {
+  while not @sent.is_empty() {
+    packet = @sent.remove(0)
+    @step(packet.receiver, :packet(packet.sender, packet.message))
+  }
+}
+
+fn Office.watcher_count(self, machine: MachineId) -> Int {
+  @nodes.count(other => other.watchlist.watches.has(machine))
+}
+
+test "once the network is calm, each sleeper has exactly one watcher" (
+  seed: Int,
+  machine_count: MachineCount,
+  has_crashes: Bool,
+) {
+  var office = play(seed, machine_count, has_crashes)
+  for id in 0..machine_count { office.step(id, :restart) }  // Somebody has to be up to probe.
+
+  // One round of announcements ends every double watch.
+  office.run_calmly(31)
+  for each in office.nodes { expect office.watcher_count(each.id) <= 1 }
+
+  // Probes are random, so they get long enough that a miss is out of the question.
+  office.run_calmly(600)
+  for each in office.nodes {
+    if each.power is :asleep { expect office.watcher_count(each.id) == 1 }
+    if each.power is :awake { expect office.watcher_count(each.id) == 0 }
+  }
 }

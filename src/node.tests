@@ -242,3 +242,25 @@ test "a machine that's probed or woken during a handover tells its successor too
   _ = bob.hear(1h, 0, answer)
   expect ann.power == :awake and bob.sleepers() == [] and bob.presumes(0) == :awake
 }
+
+test "one announcement and its answer settle all the sleepers that two watchers share" {
+  count = each(1, 2, 3, 12, 100)
+  var watchers = List.filled_by(2, id => Node.new(id, count + 2, [], Policy {}, seed: 1))
+  for id in 0..2 {
+    // The second has the later handover of every third sleeper, and the others are ties.
+    duties = List.filled_by(count, at => {
+      Duty { machine: at + 2, stamp: 1, note: none, term: if at % 3 == 0 { id } else { 0 } }
+    })
+
+    _ = watchers[id].step(0s, :packet(2, :offer(Offer { stamp: 1, duties })))
+  }
+
+  (speaker, hearer) = each((0, 1), (1, 0))
+  announcement = watchers[speaker].step(1s, :user_arrived)
+  answer = watchers[hearer].hear(1s, speaker, announcement)
+  expect watchers[speaker].hear(1s, hearer, answer) == []
+
+  sleepers = List.filled_by(count, at => at + 2)
+  expect watchers[0].sleepers() == sleepers.filter(id => (id - 2) % 3 != 0)
+  expect watchers[1].sleepers() == sleepers.filter(id => (id - 2) % 3 == 0)
+}

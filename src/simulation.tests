@@ -60,6 +60,26 @@ test "if the last awake machine crashes, its sleepers are unwatched until someth
   expect gaps == [Gap { machine: 1, start: 2h, end, last_watcher: 0, lapse: :crashed, recovery }]
 }
 
+test "after a crash in a large office, each sleeper ends with one watcher, which has its note" {
+  var lines: List<Text> = ["machine server", "use server daily 00:00-24:00"]
+  for id in 1..=40 {
+    // Four are up, and all of them probe.
+    start = if id <= 4 { "01:00" } else { "09:{id.zero_pad(2)}" }
+    lines += ["machine pc{id} ssh own{id}", "use pc{id} daily {start}-17:00"]
+  }
+
+  lines += ["down server day 1 02:00", "run 3h", "seed {each(1..=3)}"]
+  outcome = run(scenario.parse(lines.join("\n")))
+  expect outcome.history.gaps.size > 12
+  for id in 5..=40 {
+    duties = outcome.nodes.flat_map(watcher => watcher.watchlist.duties())
+    [duty] = duties.filter(held => held.machine == id) else panic("expected one watcher")
+    expect duty.note is some(note)
+      and note.services == ["ssh", "own{id}"]
+      and note.wakes_at == 9h + 1m * id
+  }
+}
+
 test "a watcher that restarts finds its own sleepers again" {
   gaps = play([server_and_desk, "down server day 1 02:00 for 1h"]).history.gaps
   expect gaps.size == 1 and gaps[0].recovery == :adopted(0) and 3h < gaps[0].end < 3h + 15m
