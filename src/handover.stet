@@ -47,7 +47,7 @@ fn Node.consider_offer(edit self, now: Duration, sender: MachineId, offer: Offer
   @handover = none
   for at, duty in offer.duties {
     invariant @watchlist.has_no_attempt_since(old @watchlist)
-    invariant every machine, _ in (old @watchlist).watches { @watchlist.watches.has(machine) }
+    invariant every _, watch in (old @watchlist).watches { @watchlist.covers(watch.duty) }
     invariant @directory.has_only_learned(old @directory, offer.duties)
     invariant every machine, watch in @watchlist.watches {
       (old @watchlist).has_note_of(watch.duty)
@@ -64,7 +64,7 @@ fn Node.consider_offer(edit self, now: Duration, sender: MachineId, offer: Offer
 
 // A duty needs no watcher if its machine is known to have been awake since.
 spec fn Node.has_inherited(self, duty: Duty) -> Bool {
-  @watchlist.covers(duty) or duty.machine == @id or @directory.has_later_news(duty)
+  @watchlist.succeeds_to(duty) or duty.machine == @id or @directory.has_later_news(duty)
 }
 
 fn Node.inherit(edit self, duty: Duty) {

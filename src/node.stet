@@ -153,10 +153,11 @@ pub fn Node.step(edit self, now: Duration, input: Input) -> List<Action> {
 
   // It only accepts an offer if it takes responsibility for every sleeper in it.
   claim every action in result {
-    if action is :send(_, :accepted(stamp)) {
-      input is :packet(_, :offer(offer))
+    if action is :send(to, :accepted(stamp)) {
+      input is :packet(sender, :offer(offer))
+        and to == :machine(sender)
         and offer.stamp == stamp
-        and @power is :awake
+        and @has_new_awake_stamp(old self)
         and every duty in offer.duties { @has_inherited(duty) }
     }
   }
@@ -170,11 +171,11 @@ pub fn Node.step(edit self, now: Duration, input: Input) -> List<Action> {
       or (input is :tick and (old @directory).adoption_entry(machine) == entry_for(watch.duty))
   }
 
-  // While it stays awake, it lets go of a sleeper only if that has been awake since, is gone, or
-  // has a watcher that outranks this one.
+  // While it stays awake, it lets go of a sleeper, or of its rank for one, only if that has been
+  // awake since, is gone, or has a watcher that outranks this one.
   claim if @power is :awake {
     every machine, watch in (old @watchlist).watches {
-      @watchlist.watches.has(machine)
+      @watchlist.covers(watch.duty)
         or @directory.has_later_news(watch.duty)
         or result.has(:send(:everyone, :gone(machine, watch.duty.stamp)))
         or (input is :packet(rival, :watching(duties)) and @loses(watch.duty, rival, duties))
@@ -202,11 +203,9 @@ pub fn Node.step(edit self, now: Duration, input: Input) -> List<Action> {
     }
   }
 
-  // Whatever it says that it's watching is its duty as it stands.
+  // Whatever it says of itself and its sleepers is so, as things stand at the end of the step.
   claim every action in result {
-    if action is :send(_, :watching(duties)) {
-      every duty in duties { @watchlist.holds(duty) }
-    }
+    if action is :send(_, message) { @may_say(message, old self) }
   }
 
   // It only puts off its next announcement by making one, which names every sleeper.
@@ -240,7 +239,7 @@ pub fn Node.step(edit self, now: Duration, input: Input) -> List<Action> {
     entry == (old @directory).entries[machine]
       or (input is :packet(sender, message) and tells(sender, message, machine, entry))
       or (machine == @id
-        and @stamp > old @stamp
+        and @has_new_awake_stamp(old self)
         and entry == Entry { stamp: @stamp, state: :awake })
       or (input is :tick and (old @directory).adoption_entry(machine) == entry)
       or (entry.state is :gone and result.has(:send(:everyone, :gone(machine, entry.stamp))))
@@ -431,6 +430,31 @@ fn Node.hello(edit self, now: Duration) -> List<Action> {
   duties = @watchlist.duties()
   if not duties.is_empty() { actions.push(:send(:everyone, :watching(duties))) }
   actions
+}
+
+// Says whether its stamp is later than it was `before`, and isn't an offer's.
+spec fn Node.has_new_awake_stamp(self, before: Node) -> Bool {
+  @stamp > before.stamp and @power is :awake and @handover is none
+}
+
+// Says whether a message is true of this machine, which was `before` when the step began.
+spec fn Node.may_say(self, message: Message, before: Node) -> Bool {
+  match message {
+    :awake(stamp) => stamp == @stamp and @has_new_awake_stamp(before)
+    :goodnight(stamp, note) =>
+      stamp == @stamp and @power is :asleep and before.handover is some(open) and note == open.note
+    :watching(duties) => every duty in duties { @watchlist.holds(duty) }
+    :offer(offer) => {
+      @stamp > before.stamp
+        and @handover is some(open)
+        and open.offer == offer
+        and every duty in offer.duties {
+          @watchlist.holds(duty) or duty == Duty { machine: @id, stamp: @stamp, note: open.note }
+        }
+    }
+    :gone(machine, _) => not @watchlist.watches.has(machine)
+    :seeking | :willing | :accepted(_) | :wake(_) | :probe(_) => @power is :awake
+  }
 }
 
 spec fn Node.announces_every_sleeper(self, actions: [Action]) -> Bool {

@@ -40,6 +40,13 @@ pub spec fn Watchlist.covers(self, duty: Duty) -> Bool {
       or (watch.duty.stamp == duty.stamp and watch.duty.term >= duty.term))
 }
 
+// Says whether the list has a duty that outranks this one, whoever holds it.
+pub spec fn Watchlist.succeeds_to(self, duty: Duty) -> Bool {
+  @watches.get(duty.machine) is some(watch)
+    and (watch.duty.stamp > duty.stamp
+      or (watch.duty.stamp == duty.stamp and watch.duty.term > duty.term))
+}
+
 pub spec fn Watchlist.holds(self, duty: Duty) -> Bool {
   @watches.get(duty.machine) is some(watch) and watch.duty == duty
 }
