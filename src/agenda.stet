@@ -9,6 +9,8 @@ fn is_before<T>(first: Slot<T>, second: Slot<T>) -> Bool {
   first.at < second.at or (first.at == second.at and first.order < second.order)
 }
 
+pub spec fn Agenda.events(self) -> [T] { @slots.items().map(slot => slot.event) }
+
 pub fn Agenda.new() -> Agenda<T> { Agenda { slots: Heap(), added: 0 } }
 
 pub fn Agenda.add(edit self, at: Duration, take event: T) {

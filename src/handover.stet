@@ -63,7 +63,7 @@ fn Node.consider_offer(edit self, now: Duration, sender: MachineId, offer: Offer
 }
 
 // A duty needs no watcher if its machine is known to have been awake since.
-spec fn Node.has_inherited(self, duty: Duty) -> Bool {
+pub spec fn Node.has_inherited(self, duty: Duty) -> Bool {
   @watchlist.succeeds_to(duty) or duty.machine == @id or @directory.has_later_news(duty)
 }
 
@@ -76,7 +76,7 @@ fn Node.inherit(edit self, duty: Duty) {
   @watchlist.take_on(Duty { ..duty, term: duty.term + 1 }, @policy)
 }
 
-spec fn accepts(input: Input, open: Handover) -> Bool {
+pub spec fn accepts(input: Input, open: Handover) -> Bool {
   input is :packet(sender, :accepted(stamp))
     and sender == open.successor
     and stamp == open.offer.stamp

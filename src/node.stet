@@ -433,12 +433,12 @@ fn Node.hello(edit self, now: Duration) -> List<Action> {
 }
 
 // Says whether its stamp is later than it was `before`, and isn't an offer's.
-spec fn Node.has_new_awake_stamp(self, before: Node) -> Bool {
+pub spec fn Node.has_new_awake_stamp(self, before: Node) -> Bool {
   @stamp > before.stamp and @power is :awake and @handover is none
 }
 
 // Says whether a message is true of this machine, which was `before` when the step began.
-spec fn Node.may_say(self, message: Message, before: Node) -> Bool {
+pub spec fn Node.may_say(self, message: Message, before: Node) -> Bool {
   match message {
     :awake(stamp) => stamp == @stamp and @has_new_awake_stamp(before)
     :goodnight(stamp, note) =>
@@ -472,7 +472,7 @@ fn Node.learn(edit self, machine: MachineId, stamp: Stamp, state: Presumed) {
   @probes.swap_remove(machine)
 }
 
-spec fn Node.loses(self, duty: Duty, rival: MachineId, rival_duties: [Duty]) -> Bool {
+pub spec fn Node.loses(self, duty: Duty, rival: MachineId, rival_duties: [Duty]) -> Bool {
   any theirs in rival_duties {
     theirs.machine == duty.machine and not outranks(@id, duty, rival, theirs)
   }

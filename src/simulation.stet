@@ -5,6 +5,7 @@ import ./history { History }
 import ./messages { Answer, Destination, MachineId, Message }
 import ./network { Network }
 import ./node { Input, Node }
+import ./office { Office }
 import ./scenario { Scenario }
 import ./schedule { Span }
 
@@ -25,44 +26,50 @@ type Simulation {
   now: Duration = 0s,
   agenda: Agenda<Event>,
   network: Network,
-  nodes: List<Node>,
+  office: Office,
   alarms: List<Duration?>,  // each node's earliest alarm on the agenda
   clients: List<Client>,
   asking: Set<Size> = Set(),  // the clients that sent a request at their last turn
   history: History,
 }
+  // The network only carries what was sent.
+  claim every event in @agenda.events() { was_sent(event, @office) }
+
+spec fn was_sent(event: Event, office: Office) -> Bool {
+  if event is :packet(sender, to, message) { office.has_sent(sender, :send(to, message)) }
+}
 
 pub fn run(plan: Scenario) -> Outcome {
   count = plan.machines.size
-  var office = Simulation {
+  var world = Simulation {
     plan,
     agenda: Agenda.new(),
     network: Network.new(plan.loss, plan.max_delay, plan.seed),
-    nodes: List.filled_by(count, id => {
-      Node.new(id, count, plan.machines[id].services, plan.policy, plan.seed)
-    }),
+    office: Office.new(plan.machines.map(machine => machine.services), plan.policy, plan.seed),
     alarms: List.filled(count, none),
     clients: plan.demands.map(demand => Client.new(demand.at)),
     history: History.new(count),
   }
 
   for id in 0..count {
-    office.agenda.add(0s, :outage(id))
-    office.agenda.add(0s, :usage(id))
+    world.agenda.add(0s, :outage(id))
+    world.agenda.add(0s, :usage(id))
   }
 
-  for index, demand in plan.demands { office.agenda.add(demand.at, :client_turn(index)) }
+  for index, demand in plan.demands { world.agenda.add(demand.at, :client_turn(index)) }
 
-  while office.agenda.next_before(plan.length) is some((at, event)) {
-    office.now = at
-    office.handle(event)
+  while world.agenda.next_before(plan.length) is some((at, event)) {
+    world.now = at
+    world.handle(event)
   }
 
-  office.history.finish(plan.length)
-  Outcome { nodes: take office.nodes, clients: take office.clients, history: take office.history }
+  world.history.finish(plan.length)
+  Outcome { nodes: world.office.nodes, clients: take world.clients, history: take world.history }
 }
 
 fn Simulation.handle(edit self, event: Event) {
+  proved require was_sent(event, @office)
+
   match event {
     :usage(id) => {
       span = @plan.machines[id].usage.next(@now)
@@ -79,6 +86,8 @@ fn Simulation.handle(edit self, event: Event) {
     :packet(sender, to, message) => {
       input: Input = :packet(sender, message)
       for receiver in @receivers(to) {
+        invariant was_sent(event, @office)
+
         if receiver != sender and @network.delivers() { @step(receiver, input) }
       }
     }
@@ -103,6 +112,8 @@ fn Simulation.handle(edit self, event: Event) {
 
 // Says whether a schedule's next span has begun, and repeats the event for when that changes.
 fn Simulation.follow(edit self, next: Span?, event: Event) -> Bool {
+  proved require event is :usage(_) | :outage(_)
+
   span = next else return false
   has_begun = span.start <= @now
   change: Duration? = if has_begun { span.end } else { span.start }
@@ -112,25 +123,35 @@ fn Simulation.follow(edit self, next: Span?, event: Event) -> Bool {
 
 fn Simulation.receivers(self, to: Destination) -> List<MachineId> {
   match to {
-    :everyone => @nodes.filter_map(each => if each.power is :awake { each.id } else { none })
+    :everyone => @office.nodes.filter_map(each => if each.power is :awake { each.id } else { none })
     :machine(id) => [id]
     :address(id) => @history.records[id].watchers + [id]
   }
 }
 
-fn Simulation.send(edit self, take arrival: Event) { @agenda.add(@now + @network.delay(), arrival) }
+fn Simulation.send(edit self, take arrival: Event) {
+  proved require was_sent(arrival, @office)
+
+  @agenda.add(@now + @network.delay(), arrival)
+}
 
 // `asker` is the client that the input came from, if it's a request.
 fn Simulation.step(edit self, id: MachineId, input: Input, asker: Size? = none) {
-  was_asleep = @nodes[id].power is :asleep
-  actions = @nodes[id].step(@now, input)
-  @history.observe(@now, @nodes[id])
+  proved require if input is :packet(sender, message) { @office.may_deliver(sender, id, message) }
+  claim @office.has_sent_all_of(old @office)
+
+  was_asleep = @office.nodes[id].power is :asleep
+  actions = @office.step(@now, id, input)
+  @history.observe(@now, @office.nodes[id])
   if was_asleep and input is :packet(_, :wake(reason)) and not @is_wanted(id) {
     @history.add_needless_waking(id, reason)
   }
 
   for action in take actions {
-    if action is :send(_, :gone(machine, _)) { @history.add_verdict(@now, id, @nodes[machine]) }
+    if action is :send(_, :gone(machine, _)) {
+      @history.add_verdict(@now, id, @office.nodes[machine])
+    }
+
     match take action {
       :send(to, message) => @send(:packet(id, to, message))
       :answer(answer) => @send(:answer(asker else panic("nobody asked"), id, answer))
@@ -152,7 +173,7 @@ fn Simulation.is_wanted(self, id: MachineId) -> Bool {
 
 // An alarm that has become too early is left alone, since a node ignores a tick that isn't due.
 fn Simulation.set_alarm(edit self, id: MachineId) {
-  at = max(@nodes[id].alarm() else return, @now)
+  at = max(@office.nodes[id].alarm() else return, @now)
   if @alarms[id] is some(earlier) and earlier <= at { return }
   @alarms[id] = at
   @agenda.add(at, :alarm(id))

@@ -1,0 +1,108 @@
+// All the machines together, on any network. A packet that was sent may arrive at any time, any
+// number of times or never, and the machines' clocks needn't agree.
+part proofs/office
+
+import ./directory { Entry, entry_for, tells }
+import ./messages { Action, Destination, Duty, MachineId, Message, Note, Stamp }
+import ./node { Input, Node, accepts }
+import ./policy { Policy }
+import ./watchlist { Watchlist }
+
+pub type Office { pub readonly nodes: List<Node>, past: ProofOnly<Past> }
+  // Every sleeper has an awake watcher that holds the note it left, unless a machine crashed while
+  // watching over this sleep, or marked it gone.
+  claim every sleeper in @nodes {
+    if sleeper.power is :asleep and not @past.excuses(sleeper.id, sleeper.stamp) {
+      @past.notes.get(sleeper.id) is some(some(note))
+        and any watcher in @nodes { watches_over(watcher, sleeper, note) }
+    }
+  }
+
+  // That follows from this, which each step keeps true.
+  claim is_consistent(@nodes, @past)
+
+spec fn watches_over(watcher: Node, sleeper: Node, note: Frozen<Note>) -> Bool {
+  watcher.power is :awake
+    and watcher.watchlist.has_note_of(Duty { machine: sleeper.id, stamp: sleeper.stamp, note })
+}
+
+// What has happened so far. Only proofs see this, so it costs nothing.
+spec data Past {
+  sent: List<Sent>,
+  notes: List<Frozen<Note>?>,  // each machine's own note, if its stamp is an offer's
+  lost: List<Watchlist>,       // the sleepers of each machine that crashed
+}
+
+spec data Sent { sender: MachineId, action: Action }
+
+// There is a list of services for each machine.
+pub fn Office.new(services: [List<Text>], policy: Policy, seed: Int) -> Office {
+  count = services.size
+  Office {
+    nodes: List.filled_by(count, id => Node.new(id, count, services[id], policy, seed)),
+    past: proof_only(Past { sent: [], notes: services.map(_ => none), lost: [] }),
+  }
+}
+
+pub fn Office.step(edit self, now: Duration, id: MachineId, input: Input) -> List<Action> {
+  proved require if input is :packet(sender, message) { @may_deliver(sender, id, message) }
+  claim @has_sent_all_of(old self) and every action in result { @has_sent(id, action) }
+
+  spec nodes = @nodes
+  spec past = @past
+  actions = @nodes[id].step(now, input)
+  @past = proof_only(past.after(nodes[id], input, @nodes[id], actions))
+  spec step = Step { nodes, past, before: nodes[id], input, node: @nodes[id], actions }
+  prove step.is_possible()
+  prove identical(@nodes, step.next_nodes()) and identical(@past, step.next_past())
+  proof stays_consistent(step)
+  actions
+}
+
+pub spec fn Office.has_sent(self, sender: MachineId, action: Action) -> Bool {
+  @past.sent.has(Sent { sender, action })
+}
+
+pub spec fn Office.has_sent_all_of(self, earlier: Office) -> Bool {
+  every each in earlier.past.sent { @past.sent.has(each) }
+}
+
+// All that's asked of the network: it invents no packet, sends none back to its sender, and gives
+// one that's for a single machine to no other.
+pub spec fn Office.may_deliver(
+  self,
+  sender: MachineId,
+  receiver: MachineId,
+  message: Message,
+) -> Bool {
+  @past.may_deliver(sender, receiver, message)
+}
+
+spec fn Past.may_deliver(self, sender: MachineId, receiver: MachineId, message: Message) -> Bool {
+  sender != receiver and any each in @sent {
+    each.sender == sender
+      and each.action is :send(to, sent)
+      and sent == message
+      and (to is not :machine(_) or to == :machine(receiver))
+  }
+}
+
+spec fn Past.after(self, before: Node, input: Input, node: Node, actions: [Action]) -> Past {
+  Past {
+    sent: @sent + actions.map(action => Sent { sender: node.id, action }),
+    notes: if node.stamp != before.stamp and node.id < @notes.size {
+      @notes.with_item_at(node.id, node.handover?.note)
+    } else {
+      @notes
+    },
+    lost: if input is :crash { @lost + [before.watchlist] } else { @lost },
+  }
+}
+
+// Says whether this sleep was marked gone, or a machine crashed while watching over it.
+spec fn Past.excuses(self, machine: MachineId, stamp: Stamp) -> Bool {
+  any each in @sent { each.action == :send(:everyone, :gone(machine, stamp)) }
+    or any list in @lost {
+      list.watches.get(machine) is some(watch) and watch.duty.stamp == stamp
+    }
+}
