@@ -35,6 +35,10 @@ fn complain(exit_code: u8, message: Str) -> u8 {
 }
 
 fn main() -> u8 {
+  // Neither the time nor chance can get into a report, as they would through a made-up seed.
+  claim never uses Clock
+  claim never uses Random
+
   options = cli.read<Options>("asleep-or-gone") catch e { return cli.report(e) }
   plan = load(options) catch e {
     return match e {

@@ -10,7 +10,7 @@ import ./simulation { Outcome }
 
 type Report { plan: read Scenario, outcome: read Outcome }
 
-pub fn write(plan: Scenario, outcome: Outcome) -> Text {
+pub fn write(plan: Scenario, outcome: Outcome) -> Text uses nothing {
   report = Report { plan, outcome }
   sections = [
     report.heading(),

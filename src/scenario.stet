@@ -46,7 +46,7 @@ table usage(keyword: Str) -> Str {
   else      => "machine, use, down, request, run, loss, delay, seed or set"
 }
 
-pub fn parse(text: Str) -> Scenario {
+pub fn parse(text: Str) -> Scenario uses nothing {
   var scenario = Scenario {}
   for index, line in text.lines() {
     words = line.cut('#').0.words().list()

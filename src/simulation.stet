@@ -39,7 +39,8 @@ spec fn was_sent(event: Event, office: Office) -> Bool {
   if event is :packet(sender, to, message) { office.has_sent(sender, :send(to, message)) }
 }
 
-pub fn run(plan: Scenario) -> Outcome {
+// It can't read a clock or a real random number, so a scenario and its seed decide the outcome.
+pub fn run(plan: Scenario) -> Outcome uses nothing {
   count = plan.machines.size
   var world = Simulation {
     plan,
