@@ -50,6 +50,9 @@ pub type Node {
   // It doesn't probe for its own sleepers, so it never adopts one of them.
   claim every machine, _ in @probes { not @watchlist.watches.has(machine) }
 
+  // No sleeper's check is put off, however often it's handed over.
+  claim @watchlist.has_timely_checks(@policy)
+
   // An open offer holds the machine itself and every sleeper that it has now. So whatever adds a
   // sleeper has to withdraw the offer first.
   claim if @handover is some(open) {
@@ -118,6 +121,27 @@ pub fn Node.step(edit self, now: Duration, input: Input) -> List<Action> {
     @stamp > old @stamp and result.has(:send(:everyone, :awake(@stamp)))
   }
 
+  // It stays up for `idle_after` once it's used or restarted, and for `linger` once it's woken.
+  claim if @handover is not none and @handover != old @handover { now >= @drowsy_at }
+  claim @drowsy_at >= old @drowsy_at
+  claim if (input is :user_left(_) and old @is_in_use)
+      or (input is :restart and old @power is :crashed)
+      or result.has(:answer(:served)) {
+    @drowsy_at >= now + @policy.idle_after and @handover is none
+  }
+
+  claim if @power is :awake
+      and (input is :packet(_, :wake(_)) or (input is :tick and old @power is :resuming(_))) {
+    @drowsy_at >= now + @policy.linger and @handover is none
+  }
+
+  // Once it's drowsy, it makes an offer to the first neighbor that's willing.
+  claim if input is :packet(neighbor, :willing) and old @power is :awake and old @handover is none {
+    if not @is_in_use and now >= @drowsy_at {
+      @handover is some(open) and result == [:send(:machine(neighbor), :offer(open.offer))]
+    }
+  }
+
   // An offer is opened by sending it, under a stamp that no earlier offer had.
   claim @stamp >= old @stamp
   claim if @handover is some(open) and @handover != old @handover {
@@ -146,7 +170,11 @@ pub fn Node.step(edit self, now: Duration, input: Input) -> List<Action> {
     stays_up = @is_in_use or now < old @drowsy_at or @id < neighbor
     match message {
       :seeking => result.has(:send(:machine(neighbor), :willing)) == stays_up
-      :offer(offer) => result.has(:send(:machine(neighbor), :accepted(offer.stamp))) == stays_up
+      :offer(offer) => if stays_up {
+        result.has(:send(:machine(neighbor), :accepted(offer.stamp)))
+      } else {
+        result.is_empty() and @handover == old @handover
+      }
       else => true
     }
   }
@@ -227,6 +255,26 @@ pub fn Node.step(edit self, now: Duration, input: Input) -> List<Action> {
     }
   }
 
+  // It answers each probe for a sleeper.
+  claim if input is :packet(prober, :probe(machine)) and machine != @id {
+    if @watchlist.watches.get(machine) is some(watch) {
+      result == [:send(:machine(prober), :watching([watch.duty]))]
+    }
+  }
+
+  // A request for a sleeper is refused if its note lacks the service. Any other starts the wake
+  // attempts at once, unless they have begun.
+  claim if input is :request(request) and request.machine != @id {
+    if (old @watchlist).watches.get(request.machine) is some(before) {
+      @watchlist.watches.get(request.machine) is some(watch)
+        and if before.duty.note is some(note) and not note.services.has(request.service) {
+          result == [:answer(:no_such_service)] and watch == before
+        } else {
+          result == [:answer(:waking)] and (watch.series.sent > 0 or watch.series.due <= now)
+        }
+    }
+  }
+
   // A sleeper's answer ends the watch, and with it the wake attempts.
   claim if input is :packet(sender, :awake(stamp)) and sender != @id {
     if @watchlist.watches.get(sender) is some(watch) { watch.duty.stamp >= stamp }
@@ -245,6 +293,18 @@ pub fn Node.step(edit self, now: Duration, input: Input) -> List<Action> {
       or (entry.state is :gone and result.has(:send(:everyone, :gone(machine, entry.stamp))))
   }
 
+  // It never goes back to older news, and it believes what a machine says of itself, if that's new.
+  claim every machine, entry in (old @directory).entries {
+    @directory.entries[machine].stamp >= entry.stamp
+  }
+
+  claim if old @power is :awake and input is :packet(sender, message) and sender != @id {
+    if message is :awake(stamp) | :goodnight(stamp, _)
+        and stamp > (old @directory).entries[sender].stamp {
+      tells(sender, message, sender, @directory.entries[sender])
+    }
+  }
+
   // It marks a machine gone only if it has just said so, or has just been told so.
   claim every machine in 0..@directory.entries.size {
     entry = @directory.entries[machine]
@@ -261,6 +321,7 @@ pub fn Node.step(edit self, now: Duration, input: Input) -> List<Action> {
         and watch.duty.stamp == stamp
         and watch.series.sent >= @policy.wake_attempts
         and now >= watch.series.due
+        and (@directory.entries[machine].state is :gone or @directory.has_later_news(watch.duty))
     }
   }
 

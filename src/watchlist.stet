@@ -58,6 +58,21 @@ pub spec fn Watchlist.has_note_of(self, duty: Duty) -> Bool {
     and watch.duty.note == duty.note
 }
 
+// Says whether each sleeper's wake attempts have begun, or will by the time that it's overdue or
+// has slept for `check_every`. One that left no note is due at once.
+pub spec fn Watchlist.has_timely_checks(self, policy: Policy) -> Bool {
+  every _, watch in @watches {
+    due = watch.series.due
+    watch.series.sent > 0
+      or if watch.duty.note is some(note) {
+        due <= note.left_at + policy.check_every
+          and if note.wakes_at is some(expected) { due <= expected + policy.overdue_after }
+      } else {
+        due <= 0s
+      }
+  }
+}
+
 // Says whether each series of wake attempts has yet to begin, or stands just as it did `before`.
 pub spec fn Watchlist.has_no_attempt_since(self, before: Watchlist) -> Bool {
   every machine, watch in @watches {
