@@ -125,11 +125,10 @@ test "no sleeper loses its watcher, and none is marked gone early" (
   _ = play(seed, machine_count, has_crashes)
 }
 
-test "these runs do reach sleeps, verdicts and double watches" {
+test "these runs do reach sleeps and verdicts" {
   offices = List.filled_by(50, seed => play(seed, 4, false))
   expect offices.sum(office => office.sleep_count) > 200
   expect offices.sum(office => office.gone_count) > 20
-  expect offices.count(office => office.nodes.any(each => office.watcher_count(each.id) > 1)) > 2
 }
 
 // From here on nothing is lost or late. Each second, the machines do their tasks, and every new
@@ -176,4 +175,9 @@ test "once the network is calm, each sleeper has exactly one watcher" (
     if each.power is :asleep { expect office.watcher_count(each.id) == 1 }
     if each.power is :awake { expect office.watcher_count(each.id) == 0 }
   }
+}
+
+test "some of those runs do begin with a double watch" {
+  offices = List.filled_by(300, seed => play(seed, 4, false))
+  expect offices.count(office => office.nodes.any(each => office.watcher_count(each.id) > 1)) > 5
 }

@@ -264,3 +264,40 @@ test "one announcement and its answer settle all the sleepers that two watchers 
   expect watchers[0].sleepers() == sleepers.filter(id => (id - 2) % 3 != 0)
   expect watchers[1].sleepers() == sleepers.filter(id => (id - 2) % 3 == 0)
 }
+
+test "a silent machine is adopted after eight probes, and everyone is told" {
+  var ann = Node.new(0, 2, [], Policy {}, seed: each(1..=5))
+  _ = ann.step(0s, :user_arrived)
+  sent = ann.run_alone(0s, 1h)
+  adoption: Action = :send(:everyone, :watching([Duty { machine: 1, stamp: 0, note: none }]))
+  at = sent.find(adoption) else panic("bob was never adopted")
+  expect sent[..at].count(action => action == :send(:address(1), :probe(1))) == 8
+}
+
+test "a crash forgets the probes that had no answer" {
+  var ann = Node.new(0, 30, [], Policy {}, seed: 1)
+  expect ann.run_alone(0s, 1m + 10s).any(action => action is :send(_, :probe(_)))
+
+  _ = ann.step(1m + 10s, :crash)
+  _ = ann.step(1m + 11s, :restart)
+  expect not ann.run_alone(1m + 11s, 2m - 1s).any(action => action is :send(_, :probe(_)))
+}
+
+test "the awake machines share a round of probes" {
+  (asleep, fewest, most) = each((0, 1, 1), (90, 8, 10), (99, 50, 75))
+  var ann = Node.new(0, 100, [], Policy {}, seed: 1)
+  duties = List.filled_by(asleep, at => Duty { machine: at + 1, stamp: 1, note: none })
+  _ = ann.step(0s, :packet(1, :watching(duties)))
+  expect fewest <= ann.run_due_tasks(1m).count(action => action is :send(_, :probe(_))) <= most
+}
+
+test "the seed chooses whom a machine probes" {
+  var first = Node.new(0, 1000, [], Policy {}, seed: 1)
+  var second = Node.new(0, 1000, [], Policy {}, seed: 2)
+  expect first.run_alone(0s, 5m) != second.run_alone(0s, 5m)
+}
+
+test "a drowsy machine that gets no answer asks again every 15 seconds" {
+  var ann = machine(0)
+  expect ann.run_alone(0s, 11m).count(action => action == :send(:everyone, :seeking)) == 5
+}
