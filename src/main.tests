@@ -40,6 +40,14 @@ test "a mistake in the scenario exits with 1" with scenarios {
   })
 }
 
+test "a scenario that isn't UTF-8 exits with 1" with scenarios {
+  with_tool(() => {
+    scenarios.write_file("latin1", concat(["machine ren", [0xe9]]))
+    expect run_command("latin1")
+      == CommandResult { exit_code: 1, stderr: "asleep-or-gone: the scenario isn't UTF-8\n" }
+  })
+}
+
 test "a missing file or a bad option exits with 2" with scenarios {
   with_tool(() => {
     expect run_command("x")

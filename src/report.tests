@@ -87,3 +87,15 @@ test "a wrong verdict says what the machine was really doing" {
   expect printed.contains("bob      resuming  gone")
   expect printed.contains("day 1 06:10:30  bob  by ann  wrongly: it was resuming\n")
 }
+
+test "the report says how a gap ended, and what came of a request that nobody answered" {
+  (line, ending) = each(
+    ("use bob day 1 03:00-04:00", "bob  for 1:00:00  after ann crashed  until it woke\n"),
+    ("down bob day 1 04:00", "bob  for 2:00:00  after ann crashed  until it went down\n"),
+    ("request bob ssh day 1 03:00", "day 1 03:00:00  bob  ssh  not served\n"),
+    ("request bob ssh day 1 23:59:50", "day 1 23:59:50  bob  ssh  still waiting\n"),
+  )
+
+  office = "machine ann\nmachine bob ssh\nuse ann daily 00:00-24:00\ndown ann day 1 02:00\n"
+  expect report_of(office + line).contains(ending)
+}

@@ -39,26 +39,36 @@ spec fn was_sent(event: Event, office: Office) -> Bool {
   if event is :packet(sender, to, message) { office.has_sent(sender, :send(to, message)) }
 }
 
-// It can't read a clock or a real random number, so a scenario and its seed decide the outcome.
-pub fn run(plan: Scenario) -> Outcome uses nothing {
+fn Simulation.new(plan: Scenario) -> Simulation {
   count = plan.machines.size
-  var world = Simulation {
+  var agenda = Agenda<Event>.new()
+  for id in 0..count {
+    invariant every event in agenda.events() { event is not :packet(_, _, _) }
+
+    agenda.add(0s, :outage(id))
+    agenda.add(0s, :usage(id))
+  }
+
+  for index, demand in plan.demands {
+    invariant every event in agenda.events() { event is not :packet(_, _, _) }
+
+    agenda.add(demand.at, :client_turn(index))
+  }
+
+  Simulation {
     plan,
-    agenda: Agenda.new(),
+    agenda,
     network: Network.new(plan.loss, plan.max_delay, plan.seed),
     office: Office.new(plan.machines.map(machine => machine.services), plan.policy, plan.seed),
     alarms: List.filled(count, none),
     clients: plan.demands.map(demand => Client.new(demand.at)),
     history: History.new(count),
   }
+}
 
-  for id in 0..count {
-    world.agenda.add(0s, :outage(id))
-    world.agenda.add(0s, :usage(id))
-  }
-
-  for index, demand in plan.demands { world.agenda.add(demand.at, :client_turn(index)) }
-
+// It can't read a clock or a real random number, so a scenario and its seed decide the outcome.
+pub fn run(plan: Scenario) -> Outcome uses nothing {
+  var world = Simulation.new(plan)
   while world.agenda.next_before(plan.length) is some((at, event)) {
     world.now = at
     world.handle(event)

@@ -117,6 +117,30 @@ test "many clients at once are all served" {
   expect outcome.clients.all(asker => asker.status is :served(_))
 }
 
+test "a request and its answer can each be lost, and the seed chooses which" {
+  requests = "request desk ssh day 1 12:00\n".repeat(1000)
+  served = [1, 2].map(seed => {
+    lines = [server_and_desk, requests, "loss 50%", "set request_attempts 1", "seed {seed}"]
+    play(lines).clients.map(asker => asker.status is :served(_))
+  })
+
+  for each in served { expect 200 <= each.count(is_served => is_served) <= 300 }
+  expect served[0] != served[1]
+}
+
+test "a machine is wanted only while a client waits for a service that it has" {
+  (request, is_wanted) = each(("desk ssh", true), ("desk web", false), ("spare ssh", false))
+  text = "{server_and_desk}\nmachine spare ssh\nrequest {request} day 1 00:00"
+  var world = Simulation.new(scenario.parse(text))
+  expect not world.is_wanted(1)
+
+  world.handle(:client_turn(0))
+  expect world.is_wanted(1) == is_wanted
+
+  world.handle(:answer(0, 1, :served))
+  expect not world.is_wanted(1)
+}
+
 test "routine checks are needless wakings, and a waking on demand isn't" {
   outcome = play([server_and_desk, "request desk ssh day 1 20:00"])
   expect outcome.history.records[1].needless_wakings == [:routine]

@@ -30,3 +30,10 @@ if tail -n +2 report | cmp -s - other; then
   echo "another seed gave the same run"
   exit 1
 fi
+
+# A report that can't be written exits with 3.
+if [ -w /dev/full ]; then
+  code=0
+  echo "machine ann" | "$PROGRAM" - > /dev/full 2> errors || code=$?
+  [ "$code" = 3 ] || { echo "expected exit code 3, but got $code"; cat errors; exit 1; }
+fi
