@@ -11,15 +11,19 @@ import ./watchlist { Watchlist }
 pub type Office { pub readonly nodes: List<Node>, past: ProofOnly<Past> }
   // Every sleeper has an awake watcher that holds the note it left, unless a machine crashed while
   // watching over this sleep, or marked it gone.
-  claim every sleeper in @nodes {
-    if sleeper.power is :asleep and not @past.excuses(sleeper.id, sleeper.stamp) {
-      @past.notes.get(sleeper.id) is some(some(note))
-        and any watcher in @nodes { watches_over(watcher, sleeper, note) }
-    }
-  }
+  claim every_sleeper_is_watched(@nodes, @past)
 
   // That follows from this, which each step keeps true.
   claim is_consistent(@nodes, @past)
+
+spec fn every_sleeper_is_watched(nodes: [Node], past: Past) -> Bool {
+  every sleeper in nodes {
+    if sleeper.power is :asleep and not past.excuses(sleeper.id, sleeper.stamp) {
+      past.notes.get(sleeper.id) is some(some(note))
+        and any watcher in nodes { watches_over(watcher, sleeper, note) }
+    }
+  }
+}
 
 spec fn watches_over(watcher: Node, sleeper: Node, note: Frozen<Note>) -> Bool {
   watcher.power is :awake
@@ -56,6 +60,7 @@ pub fn Office.step(edit self, now: Duration, id: MachineId, input: Input) -> Lis
   prove step.is_possible()
   prove identical(@nodes, step.next_nodes()) and identical(@past, step.next_past())
   proof stays_consistent(step)
+  proof consistency_is_enough(@nodes, @past)  // Without this, the search is long.
   actions
 }
 

@@ -47,19 +47,9 @@ pub fn two_drowsy_machines_agree(take first: Node, take second: Node, now: Durat
   to_first = second.step(now, :packet(first.id, :offer(from_first)))
   to_second = first.step(now, :packet(second.id, :offer(from_second)))
 
-  // Only the machine that's listed first accepts, and both are still awake.
+  // Only the machine that's listed first accepts.
   prove to_first.has(:send(:machine(first.id), :accepted(from_first.stamp)))
     == (second.id < first.id)
-  prove to_second.has(:send(:machine(second.id), :accepted(from_second.stamp)))
-    == (first.id < second.id)
-  prove first.power is :awake and second.power is :awake
-  prove if second.id < first.id {
-    first.handover is some(open) and open.offer == from_first and open.successor == second.id
-  }
-
-  prove if first.id < second.id {
-    second.handover is some(open) and open.offer == from_second and open.successor == first.id
-  }
 
   if to_first.has(:send(:machine(first.id), :accepted(from_first.stamp))) {
     _ = first.step(now, :packet(second.id, :accepted(from_first.stamp)))

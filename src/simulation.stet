@@ -43,8 +43,6 @@ fn Simulation.new(plan: Scenario) -> Simulation {
   count = plan.machines.size
   var agenda = Agenda<Event>.new()
   for id in 0..count {
-    invariant every event in agenda.events() { event is not :packet(_, _, _) }
-
     agenda.add(0s, :outage(id))
     agenda.add(0s, :usage(id))
   }

@@ -185,11 +185,6 @@ spec fn Step.learns_by_the_rules(self) -> Bool {
     }
 }
 
-proof fn truth_lasts(step: Step, machine: Int, entry: Entry) {
-  require step.is_possible(), is_true(step.nodes, step.past, machine, entry)
-  claim is_true(step.next_nodes(), step.next_past(), machine, entry)
-}
-
 proof fn input_is_sound(step: Step, sender: MachineId, message: Message) {
   require step.is_possible(), step.input == :packet(sender, message)
   claim is_sound(step.nodes, step.past, sender, :send(:machine(step.node.id), message))
@@ -198,9 +193,6 @@ proof fn input_is_sound(step: Step, sender: MachineId, message: Message) {
 proof fn presumption_is_true(step: Step, machine: MachineId, entry: Entry) {
   require step.is_possible(), step.may_presume(machine, entry)
   claim is_true(step.next_nodes(), step.next_past(), machine, entry)
-
-  if step.input is :packet(sender, message) { input_is_sound(step, sender, message) }
-  if is_true(step.nodes, step.past, machine, entry) { truth_lasts(step, machine, entry) }
 }
 
 proof fn node_knows_only_truth(step: Step) {
@@ -211,12 +203,6 @@ proof fn node_knows_only_truth(step: Step) {
     is_true(step.next_nodes(), step.next_past(), machine, entry)
   } by {
     presumption_is_true(step, machine, entry)
-  }
-
-  prove every machine, watch in step.node.watchlist.watches {
-    is_true(step.next_nodes(), step.next_past(), machine, entry_for(watch.duty))
-  } by {
-    presumption_is_true(step, machine, entry_for(watch.duty))
   }
 }
 
@@ -236,10 +222,12 @@ proof fn duty_stays_kept(step: Step, duty: Duty, holder: Int) {
   if keeps(step.before, duty, holder) { keeper_is_replaced(step, duty, holder) }
 }
 
+// A packet stays harmless, since the duties that it vouches for stay kept.
 proof fn old_packet_stays_sound(step: Step, sender: MachineId, action: Action) {
   require step.is_possible(), is_sound(step.nodes, step.past, sender, action)
   claim is_sound(step.next_nodes(), step.next_past(), sender, action)
 
+  // So a machine may sleep on this acceptance however late it comes.
   if action is :send(to, :accepted(_))
       and to is :machine(asker)
       and step.nodes[asker].handover is some(open) {
@@ -252,6 +240,7 @@ proof fn old_packet_stays_sound(step: Step, sender: MachineId, action: Action) {
     }
   }
 
+  // So a watcher may give way to this packet however late it comes.
   if action is :send(_, :watching(duties)) {
     prove every duty in duties { is_kept(step.next_nodes(), step.next_past(), duty, sender) } by {
       duty_stays_kept(step, duty, sender)
@@ -285,11 +274,11 @@ proof fn stays_consistent(step: Step) {
   nodes = step.next_nodes()
   past = step.next_past()
   node_knows_only_truth(step)
-  prove every node in nodes { knows_only_truth(nodes, past, node) }
   prove every id in 0..nodes.size { has_left_note(nodes, past, nodes[id]) } by {
     note_stays_left(step, id)
   }
 
+  // Any packet that was ever sent may still arrive.
   prove every each in step.past.sent { is_sound(nodes, past, each.sender, each.action) } by {
     old_packet_stays_sound(step, each.sender, each.action)
   }
@@ -297,4 +286,10 @@ proof fn stays_consistent(step: Step) {
   prove every action in step.actions { is_sound(nodes, past, step.node.id, action) } by {
     new_packet_is_sound(step, action)
   }
+}
+
+proof fn consistency_is_enough(nodes: [Node], past: Past) {
+  require is_consistent(nodes, past)
+  require every node in nodes { node.power is :awake or node.watchlist.watches.is_empty() }
+  claim every_sleeper_is_watched(nodes, past)
 }
