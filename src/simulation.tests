@@ -128,6 +128,15 @@ test "a request and its answer can each be lost, and the seed chooses which" {
   expect served[0] != served[1]
 }
 
+test "the seed reaches the network, and not just the machines" {
+  delays = [1, 2].map(seed => {
+    var world = Simulation.new(scenario.parse("machine ann\nseed {seed}"))
+    List.filled_by(10, _ => world.network.delay())
+  })
+
+  expect delays[0] != delays[1]
+}
+
 test "a machine is wanted only while a client waits for a service that it has" {
   (request, is_wanted) = each(("desk ssh", true), ("desk web", false), ("spare ssh", false))
   text = "{server_and_desk}\nmachine spare ssh\nrequest {request} day 1 00:00"
