@@ -24,6 +24,8 @@
 - A machine's expected waking time is the start of its next scheduled use.
 - A user wakes a machine at once. Only a wake packet takes `resume_time`.
 - Serving a request counts as a use, so the machine stays up for `idle_after`.
+- A machine that drops an offer and stays up tells everyone that it's awake. A probe for it or a
+  wake packet makes it drop one.
 - A crash loses a machine's sleepers, but not what it presumes. It restarts awake.
 - A machine that has just woken or restarted presumes what it did before, until it hears otherwise.
   So it may adopt a machine that the others had marked gone, which is then presumed asleep again
