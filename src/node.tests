@@ -181,6 +181,19 @@ test "an answer to the last attempt is in time" {
   expect bob.presumes(0) == :awake
 }
 
+test "a sleeper that only the last attempt reaches has time to resume" {
+  var (ann, bob) = sleeper_and_watcher()
+  for attempt in 0..9 { _ = bob.run_due_tasks(7h + 3s * attempt) }
+  _ = ann.hear(7h + 27s, 1, bob.run_due_tasks(7h + 27s))
+  expect ann.power == :resuming(7h + 32s)
+
+  _ = bob.run_alone(7h + 27s, 7h + 32s)
+  expect bob.presumes(0) is :asleep(_)
+
+  _ = bob.hear(7h + 32s, 0, ann.run_due_tasks(7h + 32s))
+  expect bob.presumes(0) == :awake
+}
+
 test "a watcher doesn't give up on another's word" {
   var (ann, bob) = sleeper_and_watcher()
   _ = bob.step(2h, :packet(2, :gone(0, ann.stamp)))
