@@ -337,6 +337,14 @@ pub fn Node.step(edit self, now: Duration, input: Input) -> List<Action> {
             and result.has(:send(:machine(machine), :wake(watch.reason))))))
   }
 
+  // The last attempt can succeed too: a sleeper that it wakes has time to resume, and to answer.
+  claim every machine, watch in @watchlist.watches {
+    if watch.series.sent >= @policy.wake_attempts
+        and (old @watchlist).watches.get(machine)?.series != watch.series {
+      watch.series.due == now + @policy.resume_time + @policy.reply_wait
+    }
+  }
+
   match input {
     :tick => @tick(now)
     :packet(sender, message) => {

@@ -211,6 +211,28 @@ test "with no loss and no crash, nothing goes wrong" (happenings: List<Happening
   expect outcome.history.records.all(record => record.needless_wakings.all(why => why == :routine))
 }
 
+type Seconds = Int where 1 <= it <= 120
+type Tries = Int where 1 <= it <= 12
+
+test "whatever the timings, a machine that hears and answers in time is never marked gone" (
+  resume_time: Seconds,
+  reply_wait: Seconds,
+  linger: Seconds,
+  wake_attempts: Tries,
+  seed: Int,
+) {
+  outcome = play([
+    "machine ann\nmachine bob\nmachine cy\nrun 2h\nset check_every 30m\nseed {seed}",
+    "set resume_time {resume_time}s",
+    "set reply_wait {reply_wait}s",
+    "set linger {linger}s",
+    "set wake_attempts {wake_attempts}",
+  ])
+
+  expect outcome.history.records.any(record => record.needless_wakings.has(:routine))
+  expect outcome.history.verdicts == []
+}
+
 test "with no loss, only a machine that was down is marked gone" (
   happenings: List<Happening>,
   seed: Int,
