@@ -333,7 +333,8 @@ pub fn Node.step(edit self, now: Duration, input: Input) -> List<Action> {
         and (watch.series == before.series
           or (watch.series.sent == before.series.sent + 1
             and now >= before.series.due
-            and watch.series.due == now + @policy.reply_wait
+            and (watch.series.due == now + @policy.reply_wait
+              or watch.series.sent == @policy.wake_attempts)
             and result.has(:send(:machine(machine), :wake(watch.reason))))))
   }
 
@@ -341,7 +342,7 @@ pub fn Node.step(edit self, now: Duration, input: Input) -> List<Action> {
   claim every machine, watch in @watchlist.watches {
     if watch.series.sent >= @policy.wake_attempts
         and (old @watchlist).watches.get(machine)?.series != watch.series {
-      watch.series.due == now + @policy.resume_time + @policy.reply_wait
+      watch.series.due == now + (@policy.resume_time + @policy.reply_wait)
     }
   }
 

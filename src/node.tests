@@ -164,10 +164,10 @@ test "an overdue sleeper is marked gone after ten attempts, and the neighbors ar
     expect wakes_for_ann(bob.run_due_tasks(start + 3s * attempt)) == 1
   }
 
-  _ = bob.run_due_tasks(start + 29s)
+  _ = bob.run_due_tasks(start + 34s)
   expect bob.presumes(0) is :asleep(_)
 
-  _ = cy.hear(start + 30s, 1, bob.run_due_tasks(start + 30s))
+  _ = cy.hear(start + 35s, 1, bob.run_due_tasks(start + 35s))
   expect bob.presumes(0) == :gone and cy.presumes(0) == :gone and not bob.sleepers().has(0)
 }
 

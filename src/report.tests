@@ -51,7 +51,7 @@ test "a report has every section" {
       day 1 22:00:00  bob  for 2:00:00  after ann crashed  until the run ended
 
     Marked gone: 1
-      day 1 09:15:30  cy  by ann  rightly
+      day 1 09:15:35  cy  by ann  rightly
 
     Requests: 2
       day 1 08:00:00  bob  ssh  served in 6.0s, after ann answered for it
@@ -75,17 +75,21 @@ test "each opinion is counted, when neighbors have yet to hear that a machine ha
 }
 
 test "a wrong verdict says what the machine was really doing" {
+  // The only wake packet is so slow that its wait runs out during the resume.
   text = """
     machine ann
     machine bob
     use ann daily 00:00-24:00
-    set resume_time 1h
-    run 7h
+    delay 5s
+    set reply_wait 1s
+    set wake_attempts 1
+    set probe_every 1d
+    run 6h10m12s
     """
 
   printed = report_of(text)
   expect printed.contains("bob      resuming  gone")
-  expect printed.contains("day 1 06:10:30  bob  by ann  wrongly: it was resuming\n")
+  expect printed.contains("day 1 06:10:10  bob  by ann  wrongly: it was resuming\n")
 }
 
 test "the report says how a gap ended, and what came of a request that nobody answered" {

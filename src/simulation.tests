@@ -166,7 +166,7 @@ test "a sleeper that disappears is marked gone at its next check, or when it's w
   outcome = play([server_and_desk, line])
   [verdict] = outcome.history.verdicts else panic("expected one verdict")
   expect verdict is Verdict { machine: 1, watcher: 0, truth: :crashed, .. }
-  expect first_attempt + 30s <= verdict.at < first_attempt + 31s
+  expect first_attempt + 35s <= verdict.at < first_attempt + 36s
   expect outcome.nodes[0].directory.entries[1].state == :gone
 }
 

@@ -125,7 +125,11 @@ pub fn Watchlist.try_waking(
   policy: Policy,
 ) -> Progress {
   edit watch = @watches.get(machine) else return :wait
-  progress = watch.series.advance(now, policy.wake_attempts, policy.reply_wait)
+
+  // A sleeper can't answer until it has resumed, and the last attempt may be the one that wakes it.
+  is_last = watch.series.sent == policy.wake_attempts - 1
+  wait = if is_last { policy.resume_time + policy.reply_wait } else { policy.reply_wait }
+  progress = watch.series.advance(now, policy.wake_attempts, wait)
   if progress == :failed { @watches.swap_remove(machine) }
   progress
 }

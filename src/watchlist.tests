@@ -63,7 +63,7 @@ test "a demand starts the wake attempts, and the watch ends when they fail" {
   expect list.try_waking(ward, 2h, policy) == :wait
 
   list.wake_on_demand(ward, 2h)
-  progress = [0s, 3s, 6s].map(wait => list.try_waking(ward, 2h + wait, policy))
-  expect progress == [:send, :send, :failed]
+  progress = [0s, 3s, 10s, 11s].map(wait => list.try_waking(ward, 2h + wait, policy))
+  expect progress == [:send, :send, :wait, :failed]
   expect list.watches.is_empty()
 }
