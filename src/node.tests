@@ -247,6 +247,24 @@ test "a machine that adopted a sleeper by mistake gives way, whichever of the tw
   expect bob.sleepers() == [0] and cy.sleepers() == []
 }
 
+test "a successor takes on a sleeper even if it has later news than the watcher's note" {
+  var (ann, bob) = sleeper_and_watcher()
+  var cy = bystander(ann, bob)
+
+  // cy misses ann's next waking and sleep, and then bob loses her in a crash.
+  _ = bob.hear(2h, 0, ann.step(2h, :user_arrived))
+  _ = ann.step(2h, :user_left(none))
+  hand_over(edit ann, edit bob, 3h)
+  _ = bob.step(3h, :crash)
+  _ = cy.run_alone(3h, 4h)
+  expect ann.power == :asleep and cy.sleepers() == [0]
+
+  _ = cy.step(4h, :user_left(none))
+  _ = bob.step(5h, :restart)
+  hand_over(edit cy, edit bob, 5h)
+  expect cy.power == :asleep and bob.sleepers() == [0, 2]
+}
+
 test "a machine that's probed or woken during a handover tells its successor too" {
   var ann = machine(0), bob = busy_machine(1)
   accepted = bob.hear(1h, 0, ann.offer_to(1, 1h))
