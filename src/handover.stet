@@ -62,9 +62,9 @@ fn Node.consider_offer(edit self, now: Duration, sender: MachineId, offer: Offer
   @hello(now) + [:send(:machine(sender), :accepted(offer.stamp))]
 }
 
-// A duty needs no watcher if its machine is known to have been awake since.
+// Knowing that a machine has been awake since is no excuse, as it may be asleep again.
 pub spec fn Node.has_inherited(self, duty: Duty) -> Bool {
-  @watchlist.succeeds_to(duty) or duty.machine == @id or @directory.has_later_news(duty)
+  @watchlist.succeeds_to(duty) or duty.machine == @id
 }
 
 fn Node.inherit(edit self, duty: Duty) {

@@ -199,12 +199,12 @@ pub fn Node.step(edit self, now: Duration, input: Input) -> List<Action> {
       or (input is :tick and (old @directory).adoption_entry(machine) == entry_for(watch.duty))
   }
 
-  // While it stays awake, it lets go of a sleeper, or of its rank for one, only if that has been
-  // awake since, is gone, or has a watcher that outranks this one.
+  // While it stays awake, it lets go of a sleeper, or of its rank for one, only on that machine's
+  // own later word, or if it's gone, or has a watcher that outranks this one.
   claim if @power is :awake {
     every machine, watch in (old @watchlist).watches {
       @watchlist.covers(watch.duty)
-        or @directory.has_later_news(watch.duty)
+        or is_later_word(input, watch.duty)
         or result.has(:send(:everyone, :gone(machine, watch.duty.stamp)))
         or (input is :packet(rival, :watching(duties)) and @loses(watch.duty, rival, duties))
     }
@@ -540,6 +540,14 @@ fn Node.learn(edit self, machine: MachineId, stamp: Stamp, state: Presumed) {
   @directory.record(machine, stamp, state)
   @watchlist.release_before(machine, stamp)
   @probes.swap_remove(machine)
+}
+
+// Says whether the input is the duty's own machine, saying that it has woken or slept again since.
+pub spec fn is_later_word(input: Input, duty: Duty) -> Bool {
+  input is :packet(sender, message)
+    and sender == duty.machine
+    and message is :awake(stamp) | :goodnight(stamp, _)
+    and stamp > duty.stamp
 }
 
 pub spec fn Node.loses(self, duty: Duty, rival: MachineId, rival_duties: [Duty]) -> Bool {

@@ -4,7 +4,7 @@ part proofs/office
 
 import ./directory { Entry, entry_for, tells }
 import ./messages { Action, Destination, Duty, MachineId, Message, Note, Stamp }
-import ./node { Input, Node, accepts }
+import ./node { Input, Node, accepts, is_later_word }
 import ./policy { Policy }
 import ./watchlist { Watchlist }
 

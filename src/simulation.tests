@@ -1,3 +1,4 @@
+import random
 import ./history { Gap, Verdict }
 import ./node { Power }
 
@@ -241,18 +242,38 @@ test "with no loss, only a machine that was down is marked gone" (
   expect outcome.history.verdicts.all(verdict => verdict.truth is :crashed)
 }
 
+// A crash only explains a gap that begins while the machine's last packets are on their way.
+fn unexplained_gaps(happenings: [Happening], seed: Int, loss: u8) -> List<Gap> {
+  past = run(small_office(happenings, seed, loss)).history
+  past.gaps.filter(gap => {
+    follows_crash = happenings.any(
+      each => each is :down(_, hour, _) and 0s <= gap.start - (1h * hour + 40m) <= 50ms
+    )
+
+    not follows_crash
+      and not past.verdicts.any(each => each.machine == gap.machine and each.at <= gap.start)
+  })
+}
+
 test "whatever is lost, only a crash or a verdict leaves a sleeper unwatched" (
   happenings: List<Happening>,
   seed: Int,
   loss: u8,
 ) {
-  outcome = run(small_office(happenings, seed, loss))
-  has_crashes = happenings.any(each => each is :down(_, _, _))
-  expect has_crashes or outcome.history.gaps.all(gap => {
-    outcome.history.verdicts.any(
-      verdict => verdict.machine == gap.machine and verdict.at <= gap.start
-    )
-  })
+  expect unexplained_gaps(happenings, seed, loss) == []
+}
+
+test "in offices that keep crashing, an adopted sleeper stays watched until the next crash" {
+  for seed in 0..300 {
+    var rng = random.new(seed), happenings = List<Happening>()
+    for hour in 0..=7 {
+      happenings.push(:down(rng.below(5), hour, 1))
+      happenings.push(:use(rng.below(5), hour, 1))
+      happenings.push(:request(rng.below(5), hour))
+    }
+
+    expect unexplained_gaps(happenings, seed, 0) == []
+  }
 }
 
 test "the hours add up to those in the schedules" (

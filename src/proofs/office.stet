@@ -160,7 +160,7 @@ spec fn Step.may_send(self, to: Destination, message: Message) -> Bool {
 spec fn Step.keeps_sleepers_by_the_rules(self) -> Bool {
   @input is :crash or @is_relieved() or every machine, watch in @before.watchlist.watches {
     @node.watchlist.covers(watch.duty)
-      or @node.directory.has_later_news(watch.duty)
+      or is_later_word(@input, watch.duty)
       or @actions.has(:send(:everyone, :gone(machine, watch.duty.stamp)))
       or (@input is :packet(rival, :watching(duties)) and @node.loses(watch.duty, rival, duties))
   }
