@@ -30,6 +30,9 @@
 - A machine that has just woken or restarted presumes what it did before, until it hears otherwise.
   So it may adopt a machine that the others had marked gone, which is then presumed asleep again
   until its check fails.
+- A sleeper may be adopted under the note from an earlier sleep. That note is handed on like any
+  other, and sets the time of its check. A verdict under it doesn't sway a machine with later news,
+  which adopts the sleeper and checks for itself.
 - A machine that falls silent without leaving a note is checked at once, and a request for any
   service gets an answer from its finder.
 - Other machines take a watcher's word that a sleeper is gone, unless they watch it themselves.

@@ -42,7 +42,8 @@ fn Node.make_offer(edit self, now: Duration, successor: MachineId) -> List<Actio
 fn Node.consider_offer(edit self, now: Duration, sender: MachineId, offer: Offer) -> List<Action> {
   proved require @power is :awake
 
-  if not @would_relieve(sender, now) { return [] }
+  is_withdrawn = @directory.is_stale(sender, offer.stamp)
+  if is_withdrawn or not @would_relieve(sender, now) { return [] }
 
   @handover = none
   for at, duty in offer.duties {
@@ -59,7 +60,13 @@ fn Node.consider_offer(edit self, now: Duration, sender: MachineId, offer: Offer
     @inherit(duty)
   }
 
-  @hello(now) + [:send(:machine(sender), :accepted(offer.stamp))]
+  @hello(now) + [:send(:machine(sender), :accepted(offer.stamp))] + @probe_outdated(offer.duties)
+}
+
+// A machine that has been awake since its note may still be. If so, its answer ends the watch.
+fn Node.probe_outdated(self, duties: [Duty]) -> List<Action> {
+  outdated = duties.filter(duty => @directory.is_stale(duty.machine, duty.stamp))
+  outdated.map(duty => :send(:machine(duty.machine), :probe(duty.machine)))
 }
 
 // Knowing that a machine has been awake since is no excuse, as it may be asleep again.
@@ -70,7 +77,7 @@ pub spec fn Node.has_inherited(self, duty: Duty) -> Bool {
 fn Node.inherit(edit self, duty: Duty) {
   proved require @power is :awake and @handover is none
 
-  if duty.machine == @id or @directory.is_stale(duty.machine, duty.stamp) { return }
+  if duty.machine == @id { return }
   @directory.record(duty.machine, duty.stamp, :asleep(duty.note))
   @probes.swap_remove(duty.machine)
   @watchlist.take_on(Duty { ..duty, term: duty.term + 1 }, @policy)

@@ -1,6 +1,6 @@
 // What really happened in a run. It's worked out by looking at each node after each of its steps,
 // so it doesn't depend on what the machines believe.
-import ./messages { MachineId, Stamp, WakeReason }
+import ./messages { Action, MachineId, Stamp, WakeReason }
 import ./node { Node, Power }
 
 // Why a sleeper's last watcher stopped.
@@ -55,8 +55,8 @@ fn Record.count_until(edit self, now: Duration) {
   @counted_until = now
 }
 
-// Takes note of whatever has changed in a node since it was last observed.
-pub fn History.observe(edit self, now: Duration, seen: Node) {
+// Takes note of whatever has changed in a node in the step that gave `actions`.
+pub fn History.observe(edit self, now: Duration, seen: Node, actions: [Action]) {
   edit record = @records[seen.id]
   record.count_until(now)
   record.power = seen.power
@@ -70,7 +70,7 @@ pub fn History.observe(edit self, now: Duration, seen: Node) {
   current = Set.of(watches.keys())
   before = replace(edit @records[seen.id].sleepers, current)
   for sleeper in current.difference(before) { @add_watcher(now, sleeper, seen.id) }
-  for sleeper in before.difference(current) { @remove_watcher(now, sleeper, seen) }
+  for sleeper in before.difference(current) { @remove_watcher(now, sleeper, seen, actions) }
 }
 
 fn History.add_watcher(edit self, now: Duration, sleeper: MachineId, watcher: MachineId) {
@@ -78,10 +78,16 @@ fn History.add_watcher(edit self, now: Duration, sleeper: MachineId, watcher: Ma
   @update_gap(now, sleeper)
 }
 
-fn History.remove_watcher(edit self, now: Duration, sleeper: MachineId, watcher: Node) {
+fn History.remove_watcher(
+  edit self,
+  now: Duration,
+  sleeper: MachineId,
+  watcher: Node,
+  actions: [Action],
+) {
   lapse: Lapse = if watcher.power is :crashed {
     :crashed
-  } else if watcher.directory.entries[sleeper].state is :gone {
+  } else if actions.any(action => action is :send(_, :gone(machine, _)) and machine == sleeper) {
     :marked_gone
   } else {
     :gave_way

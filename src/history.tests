@@ -10,8 +10,8 @@ fn History.put_to_sleep(edit self, id: MachineId, edit watcher: Node) -> (Node, 
   [:send(_, :offer(offer))] = sleeper.step(1h, :packet(0, :willing)) else panic("it made no offer")
   _ = watcher.step(1h, :packet(id, :offer(offer)))
   _ = sleeper.step(1h, :packet(0, :accepted(offer.stamp)))
-  @observe(1h, watcher)
-  @observe(1h, sleeper)
+  @observe(1h, watcher, [])
+  @observe(1h, sleeper, [])
   (sleeper, offer.duties[0])
 }
 
@@ -20,7 +20,7 @@ test "a gap begins when the last watcher gives way, and gaps are listed by their
   duties = [history.put_to_sleep(1, edit watcher).1, history.put_to_sleep(2, edit watcher).1]
   for (at, duty) in [(2h, duties[1]), (3h, duties[0])] {
     _ = watcher.step(at, :packet(3, :watching([Duty { ..duty, term: 5 }])))
-    history.observe(at, watcher)
+    history.observe(at, watcher, [])
   }
 
   history.finish(4h)
@@ -28,11 +28,30 @@ test "a gap begins when the last watcher gives way, and gaps are listed by their
   expect history.gaps.all(gap => gap.lapse == :gave_way and gap.last_watcher == 0)
 }
 
+test "a gap is put down to what the watcher did, whatever it presumes" {
+  var history = History.new(4), watcher = machine(0)
+  duty = history.put_to_sleep(1, edit watcher).1
+
+  // This watcher has later news than the note, so its verdict doesn't change its directory.
+  watcher = machine(0)
+  _ = watcher.step(1h, :packet(1, :awake(duty.stamp + 1)))
+  _ = watcher.step(1h, :packet(2, :offer(Offer { stamp: 1, duties: [duty] })))
+  while watcher.watchlist.watches.has(1) and watcher.alarm() is some(due) {
+    now = max(due, 1h)
+    actions = watcher.step(now, :tick)
+    history.observe(now, watcher, actions)
+  }
+
+  history.finish(8h)
+  expect watcher.directory.entries[1].state == :awake
+  expect history.gaps.map(gap => gap.lapse) == [:marked_gone]
+}
+
 test "a machine that's resuming is idle, but no longer asleep" {
   var history = History.new(4), watcher = machine(0)
   var sleeper = history.put_to_sleep(1, edit watcher).0
   _ = sleeper.step(3h, :packet(0, :wake(:routine)))
-  history.observe(3h, sleeper)
+  history.observe(3h, sleeper, [])
   history.finish(4h)
   expect history.records[1].slept == 2h and history.records[1].idle == 4h
 }

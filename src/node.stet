@@ -165,12 +165,13 @@ pub fn Node.step(edit self, now: Duration, input: Input) -> List<Action> {
     @stamp > open.offer.stamp and result.has(:send(:everyone, :awake(@stamp)))
   }
 
-  // It stays up for a neighbor unless it's drowsy itself, and the neighbor is listed first.
+  // It stays up for a neighbor unless it's drowsy itself, and the neighbor is listed first. It
+  // ignores an offer that it knows to be withdrawn.
   claim if old @power is :awake and input is :packet(neighbor, message) {
     stays_up = @is_in_use or now < old @drowsy_at or @id < neighbor
     match message {
       :seeking => result.has(:send(:machine(neighbor), :willing)) == stays_up
-      :offer(offer) => if stays_up {
+      :offer(offer) => if stays_up and offer.stamp >= (old @directory).entries[neighbor].stamp {
         result.has(:send(:machine(neighbor), :accepted(offer.stamp)))
       } else {
         result.is_empty() and @handover == old @handover

@@ -265,6 +265,24 @@ test "a successor takes on a sleeper even if it has later news than the watcher'
   expect cy.power == :asleep and bob.sleepers() == [0, 2]
 }
 
+test "a successor soon lets go of a sleeper that woke while the offer was on its way" {
+  var (ann, bob) = sleeper_and_watcher()
+  var cy = busy_machine(2)
+  _ = bob.step(1h, :user_left(none))
+  offer = bob.offer_to(2, 2h)
+  _ = cy.hear(2h, 0, ann.step(2h, :user_arrived))
+  accepted = cy.hear(2h, 1, offer)
+  _ = cy.hear(2h, 0, ann.hear(2h, 2, accepted))
+  expect cy.sleepers() == [1] and cy.presumes(0) == :awake
+}
+
+test "an offer that its withdrawal has overtaken is ignored" {
+  var ann = machine(0), bob = busy_machine(1)
+  offer = ann.offer_to(1, 1h)
+  _ = bob.hear(1h, 0, ann.step(1h, :user_arrived))
+  expect bob.hear(1h, 0, offer) == [] and bob.sleepers() == []
+}
+
 test "a machine that's probed or woken during a handover tells its successor too" {
   var ann = machine(0), bob = busy_machine(1)
   accepted = bob.hear(1h, 0, ann.offer_to(1, 1h))

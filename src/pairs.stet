@@ -40,6 +40,10 @@ pub fn two_drowsy_machines_agree(take first: Node, take second: Node, now: Durat
   require first.id != second.id
   require first.power is :awake, first.is_drowsy(now), first.handover is none
   require second.power is :awake, second.is_drowsy(now), second.handover is none
+
+  // Neither has heard a stamp that the other has yet to use.
+  require not first.directory.is_stale(second.id, second.stamp)
+  require not second.directory.is_stale(first.id, first.stamp)
   claim result
 
   [:send(_, :offer(from_first))] = first.step(now, :packet(second.id, :willing)) else return false

@@ -151,7 +151,7 @@ fn Simulation.step(edit self, id: MachineId, input: Input, asker: Size? = none) 
 
   was_asleep = @office.nodes[id].power is :asleep
   actions = @office.step(@now, id, input)
-  @history.observe(@now, @office.nodes[id])
+  @history.observe(@now, @office.nodes[id], actions)
   if was_asleep and input is :packet(_, :wake(reason)) and not @is_wanted(id) {
     @history.add_needless_waking(id, reason)
   }
