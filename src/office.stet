@@ -52,6 +52,11 @@ pub fn Office.step(edit self, now: Duration, id: MachineId, input: Input) -> Lis
   proved require if input is :packet(sender, message) { @may_deliver(sender, id, message) }
   claim @has_sent_all_of(old self) and every action in result { @has_sent(id, action) }
 
+  // The machine gets just this input, so what's proved of its step holds here. No other changes.
+  claim Node.step.calls.size == 1 and Node.step(now: now, input: input) returned result
+  claim @nodes.size == old @nodes.size
+    and every other, each in @nodes { other == id or identical(each, (old @nodes)[other]) }
+
   spec nodes = @nodes
   spec past = @past
   actions = @nodes[id].step(now, input)
