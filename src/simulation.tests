@@ -185,6 +185,28 @@ test "a sleeper that's wrongly marked gone is brought back" {
   expect outcome.history.gaps.all(gap => gap.lapse == :marked_gone and gap.end - gap.start < 1h)
 }
 
+// Someone uses one of these for a second in each minute of the first hour, so that the job of
+// watching keeps changing hands.
+fn restless_office() -> Text {
+  var lines: List<Text> = ["machine pc0\nmachine pc1\nmachine pc2\nset idle_after 30s\nrun 1h"]
+  for minute in 0..60 {
+    lines.push("use pc{minute % 3} day 1 0:{minute}:00-0:{minute}:01")
+  }
+
+  lines.join("\n")
+}
+
+test "a sleeper that disappears is marked gone, though its watchers keep changing" {
+  lost = "machine lost\ndown lost day 1 0:05"
+  outcome = play([restless_office(), lost, "set check_every 10m", "set wake_attempts 40"])
+  expect outcome.history.verdicts.map(verdict => verdict.machine) == [3]
+}
+
+test "a machine that falls silent is found, though the probers keep going to sleep" {
+  outcome = play([restless_office(), "machine lost\ndown lost day 1 0:00", "set probe_attempts 60"])
+  expect outcome.history.verdicts.map(verdict => verdict.machine) == [3]
+}
+
 type Hour = Int where 0 <= it <= 7
 type Hours = Int where 1 <= it <= 4
 type Desk = Int where 0 <= it <= 4
