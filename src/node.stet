@@ -135,6 +135,11 @@ pub fn Node.step(edit self, now: Duration, input: Input) -> List<Action> {
     @drowsy_at >= now + @policy.linger and @handover is none
   }
 
+  // It finishes its wake attempts before it makes an offer, so a successor needn't start again.
+  claim if @handover is not none and @handover != old @handover {
+    every _, watch in @watchlist.watches { watch.series.sent == 0 }
+  }
+
   // Once it's drowsy, it makes an offer to the first neighbor that's willing.
   claim if input is :packet(neighbor, :willing) and old @power is :awake and old @handover is none {
     if not @is_in_use and now >= @drowsy_at {

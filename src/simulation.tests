@@ -207,6 +207,25 @@ test "a machine that falls silent is found, though the probers keep going to sle
   expect outcome.history.verdicts.map(verdict => verdict.machine) == [3]
 }
 
+type Minute = Int where 0 <= it <= 10
+type ManyTries = Int where 1 <= it <= 100
+
+test "however long a series is, and whenever a machine is lost, a restless office marks it gone" (
+  lost_at: Minute,
+  probe_attempts: ManyTries,
+  wake_attempts: ManyTries,
+  seed: Int,
+) {
+  outcome = play([
+    restless_office(),
+    "machine lost\ndown lost day 1 0:{lost_at}\nset check_every 10m\nseed {seed}",
+    "set probe_attempts {probe_attempts}",
+    "set wake_attempts {wake_attempts}",
+  ])
+
+  expect outcome.history.verdicts.map(verdict => verdict.machine) == [3]
+}
+
 type Hour = Int where 0 <= it <= 7
 type Hours = Int where 1 <= it <= 4
 type Desk = Int where 0 <= it <= 4
