@@ -2,7 +2,16 @@
 // first that answers, and sleeps once that offer is accepted. If anything is lost, it asks again.
 part of node
 
-fn Node.is_drowsy(self, now: Duration) -> Bool { not @is_in_use and now >= @drowsy_at }
+fn Node.is_drowsy(self, now: Duration) -> Bool {
+  not @is_in_use and now >= @drowsy_at and not @has_series_to_finish()
+}
+
+// A series isn't handed over, so if machines slept in the middle of one, none might ever end.
+// Probes that began after its bedtime don't count, or new ones could keep it up for good.
+fn Node.has_series_to_finish(self) -> Bool {
+  @watchlist.watches.any((_, watch) => watch.series.sent > 0)
+    or @probes.any((_, series) => series.planned_start < @drowsy_at)
+}
 
 // Of two drowsy machines, the first in the office stays up for the other.
 fn Node.would_relieve(self, neighbor: MachineId, now: Duration) -> Bool {

@@ -142,7 +142,7 @@ pub fn Node.step(edit self, now: Duration, input: Input) -> List<Action> {
 
   // Once it's drowsy, it makes an offer to the first neighbor that's willing.
   claim if input is :packet(neighbor, :willing) and old @power is :awake and old @handover is none {
-    if not @is_in_use and now >= @drowsy_at {
+    if not @is_in_use and now >= @drowsy_at and not (old self).has_series_to_finish() {
       @handover is some(open) and result == [:send(:machine(neighbor), :offer(open.offer))]
     }
   }
@@ -173,7 +173,8 @@ pub fn Node.step(edit self, now: Duration, input: Input) -> List<Action> {
   // It stays up for a neighbor unless it's drowsy itself, and the neighbor is listed first. It
   // ignores an offer that it knows to be withdrawn.
   claim if old @power is :awake and input is :packet(neighbor, message) {
-    stays_up = @is_in_use or now < old @drowsy_at or @id < neighbor
+    stays_up =
+      @is_in_use or now < old @drowsy_at or (old self).has_series_to_finish() or @id < neighbor
     match message {
       :seeking => result.has(:send(:machine(neighbor), :willing)) == stays_up
       :offer(offer) => if stays_up and offer.stamp >= (old @directory).entries[neighbor].stamp {
@@ -425,7 +426,7 @@ fn Node.next_task(self) -> Alarm? {
 
   var next = Alarm { at: @next_hello, task: :hello }
   next = sooner(next, Alarm { at: @next_probe_round, task: :probe_round })
-  if not @is_in_use {
+  if not @is_in_use and not @has_series_to_finish() {
     next = sooner(next, Alarm { at: max(@drowsy_at, @next_seek), task: :seek })
   }
 

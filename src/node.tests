@@ -44,7 +44,7 @@ fn hand_over(edit drowsy: Node, edit successor: Node, now: Duration) {
 }
 
 test "an idle machine leaves its services and waking time with a neighbor, and sleeps" {
-  var ann = machine(0), bob = busy_machine(1)
+  var ann = Node.new(0, 2, ["ssh"], Policy {}, seed: 1), bob = busy_machine(1)
   _ = ann.step(0s, :user_left(9h))
   hand_over(edit ann, edit bob, 10m - 1s)
   expect ann.power == :awake
@@ -260,6 +260,7 @@ test "a successor takes on a sleeper even if it has later news than the watcher'
   expect ann.power == :asleep and cy.sleepers() == [0]
 
   _ = cy.step(4h, :user_left(none))
+  _ = cy.run_alone(4h, 5h - 1s)
   _ = bob.step(5h, :restart)
   hand_over(edit cy, edit bob, 5h)
   expect cy.power == :asleep and bob.sleepers() == [0, 2]
@@ -349,4 +350,14 @@ test "the seed chooses whom a machine probes" {
 test "a drowsy machine that gets no answer asks again every 15 seconds" {
   var ann = machine(0)
   expect ann.run_alone(0s, 11m).count(action => action == :send(:everyone, :seeking)) == 5
+}
+
+test "a steady run of unanswered probes doesn't keep a machine up" {
+  var ann = Node.new(0, 10, [], Policy { probe_every: 1s }, seed: 1)
+  _ = ann.run_alone(0s, 10m)
+  expect ann.offer_to(1, 10m) == []
+
+  _ = ann.run_alone(10m, 10m + 24s)
+  expect not ann.probes.is_empty()
+  expect ann.offer_to(1, 10m + 24s) is [:send(_, :offer(_))]
 }

@@ -2,6 +2,7 @@
 import ./policy { Attempts, Interval }
 
 pub type Series {
+  pub readonly planned_start: Duration,
   pub readonly sent: Int,
   pub readonly due: Duration,  // when to send the next attempt, or to give up on the last one
 }
@@ -9,7 +10,9 @@ pub type Series {
 
 pub type Progress = wait | send | failed
 
-pub fn Series.starting_at(start: Duration) -> Series { Series { sent: 0, due: start } }
+pub fn Series.starting_at(start: Duration) -> Series {
+  Series { planned_start: start, sent: 0, due: start }
+}
 
 pub fn Series.advance(
   edit self,
