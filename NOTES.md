@@ -4,6 +4,16 @@
 - **Should more than one machine stay up at night?** The spec asks for no reserve, so an idle office
   keeps just one machine awake. If that one crashes, nobody is left to probe, and the sleepers are
   unwatched until some machine is used or restarts. The report shows those periods.
+- **Should a verdict outlast a machine that slept through it?** Today it doesn't. That machine
+  adopts the missing one, and everyone presumes it asleep again until its check fails. If a request
+  led to the verdict, that can take up to `check_every`. The alternative is a new message that has
+  the adopter check at once.
+- **Should a watcher confirm that its rival is still there before it gives way?** Today one packet
+  settles it. So a late one, from a watcher that has since crashed or given up, can take a sleeper
+  from its adopter until the next probe. That shows up with a `delay` of 10 s or so. The alternative
+  is another exchange of packets, with both watching meanwhile.
+- **Does a `daily` use that runs past midnight cover the first morning?** I took it that nothing
+  begins before day 1, so `22:00-06:00` leaves the machine idle until 22:00 on that day.
 - **What is sleep gained measured against?** I took an office whose machines never sleep, since that
   is the other way to stay reachable. So every hour asleep is an hour gained.
 - **Is a wake-up check a needless waking?** I count it as one, since nobody wanted the machine. The
@@ -13,7 +23,8 @@
 
 ## Rules that must always hold
 1. A watcher never goes to sleep until another machine has accepted all its sleepers, and itself.
-2. A sleeper is marked gone only after the full series of wake attempts has failed.
+2. A sleeper is marked gone only after the full series of wake attempts has failed. That includes
+   the time to resume after the last one.
 3. Two watchers that discover each other agree on which one stays: never both, and never neither.
 4. Lost, late or repeated packets never leave a sleeper without a watcher. Only a crash can, or a
    whole series of wake attempts that goes unanswered.
@@ -28,8 +39,7 @@
   wake packet makes it drop one.
 - A crash loses a machine's sleepers, but not what it presumes. It restarts awake.
 - A machine that has just woken or restarted presumes what it did before, until it hears otherwise.
-  So it may adopt a machine that the others had marked gone, which is then presumed asleep again
-  until its check fails.
+  If nobody else is up, it probes slowly at first, and wakes the sleepers whose notes it missed.
 - A sleeper may be adopted under the note from an earlier sleep. That note is handed on like any
   other, and sets the time of its check. A verdict under it doesn't sway a machine with later news,
   which adopts the sleeper and checks for itself.
@@ -41,6 +51,8 @@
 - A sleeper is unwatched when no awake machine answers for it. One that's down doesn't count.
 - A waking is needless if no client is waiting for one of that machine's services.
 - Idle hours are those when a machine is neither in use nor down.
+- A verdict is called right if the machine is down at that moment, so one that has just restarted is
+  marked gone "wrongly".
 - The report lists a verdict once, until the machine has spoken or changed state, however many
   neighbors reach it. It leaves out requests that come after the end of the run.
 - Overlapping uses or outages count once. If a line such as `run` is repeated, the last one counts.
