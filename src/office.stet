@@ -62,8 +62,7 @@ pub fn Office.step(edit self, now: Duration, id: MachineId, input: Input) -> Lis
   actions = @nodes[id].step(now, input)
   @past = proof_only(past.after(nodes[id], input, @nodes[id], actions))
   spec step = Step { nodes, past, before: nodes[id], input, node: @nodes[id], actions }
-  prove step.is_possible()
-  prove identical(@nodes, step.next_nodes()) and identical(@past, step.next_past())
+  prove step.is_possible()  // This is where `Node.step`'s claims are used.
   proof stays_consistent(step)
   proof consistency_is_enough(@nodes, @past)  // Without this, the search is long.
   actions

@@ -280,7 +280,7 @@ proof fn stays_consistent(step: Step) {
 
   // Any packet that was ever sent may still arrive.
   prove every each in step.past.sent { is_sound(nodes, past, each.sender, each.action) } by {
-    old_packet_stays_sound(step, each.sender, each.action)
+    old_packet_stays_sound(step, each.sender, each.action)  // What it vouches for is still kept.
   }
 
   prove every action in step.actions { is_sound(nodes, past, step.node.id, action) } by {
