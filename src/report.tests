@@ -103,3 +103,37 @@ test "the report says how a gap ended, and what came of a request that nobody an
   office = "machine ann\nmachine bob ssh\nuse ann daily 00:00-24:00\ndown ann day 1 02:00\n"
   expect report_of(office + line).contains(ending)
 }
+
+test "a daily night shift is under way when the run starts" {
+  text = """
+    delay 1ms
+    machine srv
+    machine ann ssh
+    machine bob ssh
+    machine cy ssh
+    use srv daily 00:00-24:00
+    use ann daily 22:00-06:00
+    use bob weekdays 22:00-06:00
+    use cy day 1 22:20-06:00
+    """
+
+  expect report_of(text) == """
+    4 machines at day 2 00:00:00, with 0% loss and seed 1
+
+    Machine  Really  Presumed  Watcher  Idle hours  Hours slept  Needless wakings
+    srv      awake   awake     -               0.0          0.0                 0
+    ann      awake   awake     -              16.0         15.8                 2
+    bob      awake   awake     -              22.0         21.8                 3
+    cy       awake   awake     -              22.3         22.1                 3
+
+    Sleep gained: 59.7 of 60.3 idle hours (99%)
+    Needless wakings: 8 (routine check 8)
+
+    Unwatched periods: none
+
+    Marked gone: none
+
+    Requests: none
+
+    """
+}

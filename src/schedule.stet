@@ -21,9 +21,10 @@ fn Rule.next(self, now: Duration) -> Span? {
   match self {
     :once(span) => if span.end is some(end) and end <= now { none } else { span }
     :repeated(days, time_of_day, length) => {
-      first_end = time_of_day + length
-      var index = if now < first_end { 0 } else { (now - first_end) / day + 1 }
-      while days is :weekdays and index % 7 >= 5 { index += 1 }
+      // Day 1 has index 0. A span from the Sunday before it may run into its morning.
+      sunday_end = time_of_day + length - day
+      var index = if now < sunday_end { -1 } else { (now - sunday_end) / day }
+      while days is :weekdays and index.floor_mod(7) >= 5 { index += 1 }
       start = day * index + time_of_day
       Span { start, end: start + length }
     }

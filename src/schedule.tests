@@ -44,9 +44,10 @@ test "a repeated rule matches a list of its days" (
   length: Hour,
   hour: u8,
 ) {
+  // The list begins on the Sunday before the run.
   spans = List
-    .filled_by(21, index => (index, 24 * index + start))
-    .filter(((index, _)) => days == :daily or index % 7 < 5)
+    .filled_by(21, index => (index, 24 * (index - 1) + start))
+    .filter(((index, _)) => days == :daily or 1 <= index % 7 <= 5)
     .map(((_, from)) => (from, from + length))
   (from, until) = spans.first_where(span => span.1 > hour) else panic("three weeks are enough")
   rule: Rule = :repeated(days, 1h * start, 1h * length)

@@ -25,6 +25,19 @@ test "overlapping uses count once" {
   expect outcome.history.records[1].idle == 15h
 }
 
+test "only a daily use that runs past midnight covers the first morning" {
+  (hours, idle) = each(
+    ("daily 22:00-06:00", 16h),
+    ("daily 24:00-06:00", 18h),
+    ("daily 22:00-00:00", 22h),
+    ("daily 22:00-24:00", 22h),
+    ("weekdays 22:00-06:00", 22h),
+    ("day 1 22:00-06:00", 22h),
+  )
+
+  expect play(["machine ann", "use ann {hours}"]).history.records[0].idle == idle
+}
+
 test "an idle office keeps exactly one machine up, which watches all the others" {
   machines = List.filled_by(12, id => "machine pc{id}").join("\n")
   outcome = play([machines, "run 1h", "seed {each(1..=5)}", each("loss 0%", "loss 20%")])
