@@ -341,6 +341,23 @@ test "the awake machines share a round of probes" {
   expect fewest <= ann.run_due_tasks(1m).count(action => action is :send(_, :probe(_))) <= most
 }
 
+test "probes reach every other machine, wherever it's listed" {
+  count = each(2, 64, 65, 257, 1100)
+  id = each(0, count - 1)
+  var prober = Node.new(id, count, [], Policy {}, seed: 1), probed = Set<MachineId>()
+
+  // The others are asleep and watched, so a round is as many draws as there are machines.
+  duties = List.filled_by(count, machine => Duty { machine, stamp: 1, note: none })
+  for round in 1..=20 {
+    _ = prober.step(1m * round, :packet(count - 1 - id, :watching(duties)))
+    for action in prober.run_due_tasks(1m * round) {
+      if action is :send(:address(target), :probe(_)) { probed.add(target) }
+    }
+  }
+
+  expect probed.size == count - 1 and not probed.has(id)
+}
+
 test "the seed chooses whom a machine probes" {
   var first = Node.new(0, 1000, [], Policy {}, seed: 1)
   var second = Node.new(0, 1000, [], Policy {}, seed: 2)

@@ -4,6 +4,13 @@ part of node
 // The awake machines share the work, so a round comes to about one probe for each machine in the
 // office, however few are awake.
 fn Node.start_probe_round(edit self, now: Duration) {
+  // Each draw is from the whole office, and leads to a probe unless this machine answers for it.
+  claim @directory.entries.is_empty() or random.Rng.below called
+  claim every random.Rng.below(_, choices) returned target {
+    choices == @directory.entries.size
+      and (@probes.has(target) or target == @id or @watchlist.watches.has(target))
+  }
+
   @next_probe_round = now + @policy.probe_every
   machine_count = @directory.entries.size
   for _ in 0..machine_count.ceil_div(@directory.awake_count()) {

@@ -137,3 +137,43 @@ test "a daily night shift is under way when the run starts" {
 
     """
 }
+
+test "the last of 100 machines is found when it crashes while it's awake" {
+  names = List.filled_by(99, at => "pc{at + 1}")
+  text = """
+    delay 1ms
+    set probe_every 50ms
+    set idle_after 10s
+    set handover_retry 100ms
+    machine srv
+    {names.map(name => "machine {name}").join("\n")}
+    use srv daily 00:00-24:00
+    use pc99 day 1 00:02-01:00
+    down pc99 day 1 00:03
+    run 440s
+    """
+
+  sleepers = names[..98].map(
+    name => name.pad_end(9) + "asleep  asleep    srv             0.1          0.1                 0"
+  )
+
+  expect report_of(text) == """
+    100 machines at day 1 00:07:20, with 0% loss and seed 1
+
+    Machine  Really  Presumed  Watcher  Idle hours  Hours slept  Needless wakings
+    srv      awake   awake     -               0.0          0.0                 0
+    {sleepers.join("\n")}
+    pc99     down    gone      -               0.0          0.0                 0
+
+    Sleep gained: 11.7 of 12.0 idle hours (98%)
+    Needless wakings: none
+
+    Unwatched periods: none
+
+    Marked gone: 1
+      day 1 00:03:59  pc99  by srv  rightly
+
+    Requests: none
+
+    """
+}

@@ -94,6 +94,13 @@ test "after a crash in a large office, each sleeper ends with one watcher, which
   }
 }
 
+test "probes find every sleeper in an office of 150, once its only watcher has restarted" {
+  machines = List.filled_by(150, id => "machine pc{id}").join("\n")
+  outcome = play([machines, "down pc0 day 1 01:00 for 1m", "use pc0 daily 00:00-24:00", "run 2h"])
+  expect outcome.history.gaps.size == 149
+  expect outcome.history.gaps.all(gap => gap.recovery == :adopted(0))
+}
+
 test "a watcher that restarts finds its own sleepers again" {
   gaps = play([server_and_desk, "down server day 1 02:00 for 1h"]).history.gaps
   expect gaps.size == 1 and gaps[0].recovery == :adopted(0) and 3h < gaps[0].end < 3h + 15m
