@@ -177,3 +177,173 @@ test "the last of 100 machines is found when it crashes while it's awake" {
 
     """
 }
+
+// If ann is down by 01:00, she is marked gone then, and bob sleeps through that.
+const missed_verdict = """
+  delay 1ms
+  machine srv
+  machine ann ssh
+  machine bob ssh
+  use bob day 1 00:00-00:20
+  use bob day 1 02:00-12:00
+  request ann ssh day 1 01:00
+  """
+
+test "a machine stays gone when a neighbor has slept through the verdict" {
+  text = """
+    {missed_verdict}
+    use srv daily 00:00-24:00
+    down ann day 1 00:48
+    run 3h
+    """
+
+  expect report_of(text) == """
+    3 machines at day 1 03:00:00, with 0% loss and seed 1
+
+    Machine  Really  Presumed  Watcher  Idle hours  Hours slept  Needless wakings
+    srv      awake   awake     -               0.0          0.0                 0
+    ann      down    gone      -               0.8          0.6                 0
+    bob      awake   awake     -               1.7          1.5                 0
+
+    Sleep gained: 2.1 of 2.5 idle hours (86%)
+    Needless wakings: none
+
+    Unwatched periods: none
+
+    Marked gone: 1
+      day 1 01:00:35  ann  by srv  rightly
+
+    Requests: 1
+      day 1 01:00:00  ann  ssh  not served, after srv answered for it
+
+    """
+}
+
+test "nobody answers a later request for a machine that's gone" {
+  text = """
+    {missed_verdict}
+    use srv daily 00:00-24:00
+    down ann day 1 00:48
+    request ann ssh day 1 04:00
+    run 5h
+    """
+
+  expect report_of(text) == """
+    3 machines at day 1 05:00:00, with 0% loss and seed 1
+
+    Machine  Really  Presumed  Watcher  Idle hours  Hours slept  Needless wakings
+    srv      awake   awake     -               0.0          0.0                 0
+    ann      down    gone      -               0.8          0.6                 0
+    bob      awake   awake     -               1.7          1.5                 0
+
+    Sleep gained: 2.1 of 2.5 idle hours (86%)
+    Needless wakings: none
+
+    Unwatched periods: none
+
+    Marked gone: 1
+      day 1 01:00:35  ann  by srv  rightly
+
+    Requests: 2
+      day 1 01:00:00  ann  ssh  not served, after srv answered for it
+      day 1 04:00:00  ann  ssh  not served
+
+    """
+}
+
+test "a machine stays gone when the one that marked it has gone to sleep" {
+  text = """
+    {missed_verdict}
+    use srv day 1 00:00-01:30
+    down ann day 1 00:48
+    run 4h
+    """
+
+  expect report_of(text) == """
+    3 machines at day 1 04:00:00, with 0% loss and seed 1
+
+    Machine  Really  Presumed  Watcher  Idle hours  Hours slept  Needless wakings
+    srv      asleep  asleep    bob             2.5          2.0                 0
+    ann      down    gone      -               0.8          0.6                 0
+    bob      awake   awake     -               1.7          1.5                 0
+
+    Sleep gained: 4.1 of 5.0 idle hours (83%)
+    Needless wakings: none
+
+    Unwatched periods: none
+
+    Marked gone: 1
+      day 1 01:00:35  ann  by srv  rightly
+
+    Requests: 1
+      day 1 01:00:00  ann  ssh  not served, after srv answered for it
+
+    """
+}
+
+test "a machine that restarts after a verdict is watched like any other" {
+  text = """
+    {missed_verdict}
+    use srv day 1 00:00-01:30
+    down ann day 1 00:48 for 3h
+    request ann ssh day 1 05:00
+    run 6h
+    """
+
+  expect report_of(text) == """
+    3 machines at day 1 06:00:00, with 0% loss and seed 1
+
+    Machine  Really  Presumed  Watcher  Idle hours  Hours slept  Needless wakings
+    srv      asleep  asleep    bob             4.5          4.0                 0
+    ann      asleep  asleep    bob             3.0          2.5                 0
+    bob      awake   awake     -               1.7          1.5                 0
+
+    Sleep gained: 8.0 of 9.2 idle hours (87%)
+    Needless wakings: none
+
+    Unwatched periods: none
+
+    Marked gone: 1
+      day 1 01:00:35  ann  by srv  rightly
+
+    Requests: 2
+      day 1 01:00:00  ann  ssh  not served, after srv answered for it
+      day 1 05:00:00  ann  ssh  served in 6.0s, after bob answered for it
+
+    """
+}
+
+test "a sleeper that's adopted after its watcher's crash isn't woken" {
+  text = """
+    delay 1ms
+    set probe_every 50ms
+    machine srv
+    machine ann ssh
+    machine bob ssh
+    use srv daily 00:00-24:00
+    use bob day 1 00:24-12:00
+    down srv day 1 00:40
+    run 1h
+    """
+
+  expect report_of(text) == """
+    3 machines at day 1 01:00:00, with 0% loss and seed 1
+
+    Machine  Really  Presumed  Watcher  Idle hours  Hours slept  Needless wakings
+    srv      down    gone      -               0.0          0.0                 0
+    ann      asleep  asleep    bob             1.0          0.8                 0
+    bob      awake   awake     -               0.4          0.2                 0
+
+    Sleep gained: 1.1 of 1.4 idle hours (76%)
+    Needless wakings: none
+
+    Unwatched periods: 1
+      day 1 00:40:00  ann  for 0:00:24  after srv crashed  until bob adopted it
+
+    Marked gone: 1
+      day 1 00:40:59  srv  by bob  rightly
+
+    Requests: none
+
+    """
+}
