@@ -363,3 +363,84 @@ test "the hours add up to those in the schedules" (
     expect 1us * unwatched <= record.slept <= record.idle
   }
 }
+
+// A morning of short uses and requests, so that machines sleep through each other's news. One of
+// them goes down, whether it's asleep, in use or the only one awake, and nothing else goes wrong.
+fn office_that_loses_one(count: Int, seed: Int, outage: Str) -> (Scenario, MachineId) {
+  var rng = random.new(seed), lines: List<Text> = ["run 6h", "seed {seed}"]
+  for id in 0..count {
+    lines.push("machine pc{id} ssh")
+    for _ in 0..rng.below(4) {
+      (hour, minute) = (rng.below(6), rng.below(30))
+      lines.push("use pc{id} day 1 {hour}:{minute}-{hour}:{minute + 1 + rng.below(30)}")
+    }
+  }
+
+  // The first machine is the likeliest to be the only one awake.
+  lost = if rng.chance(0.5) { 0 } else { rng.below(count) }
+  lines.push("down pc{lost} day 1 {rng.below(3)}:{rng.below(60)} {outage}")
+  for hour in 0..4 {
+    for id in [lost, rng.below(count)] {
+      lines.push("request pc{id} ssh day 1 {hour}:{rng.below(60)}")
+    }
+  }
+
+  (scenario.parse(lines.join("\n")), lost)
+}
+
+// Returns the longest stretch in which anyone answered for `lost`, after it was marked gone and
+// while it was still down. That's none if it never was.
+fn longest_pretense(plan: Scenario, lost: MachineId) -> Duration? {
+  var world = Simulation.new(plan), longest: Duration? = none, stretch = 0s
+  while world.agenda.next_before(plan.length) is some((at, event)) {
+    record = world.history.records[lost]
+    if record.power is :crashed and world.history.verdicts.any(each => each.machine == lost) {
+      stretch = if record.watchers.is_empty() { 0s } else { stretch + (at - world.now) }
+      longest = max(longest else 0s, stretch)
+    }
+
+    world.now = at
+    world.handle(event)
+  }
+
+  longest
+}
+
+type OfficeSize = Int where 2 <= it <= 20
+
+test "nobody answers for a machine that's gone for more than two minutes at a stretch" (
+  count: OfficeSize,
+  seed: Int,
+  comes_back: Bool,
+) {
+  (plan, lost) = office_that_loses_one(count, seed, if comes_back { "for 3h" } else { "" })
+  expect (longest_pretense(plan, lost) else 0s) <= 2m
+}
+
+test "that holds in 300 small offices, most of which do reach a verdict" {
+  stretches = List.filled_by(300, seed => seed).filter_map(seed => {
+    (plan, lost) = office_that_loses_one(3 + seed % 5, seed, "")
+    longest_pretense(plan, lost)
+  })
+
+  expect stretches.size > 200
+  expect stretches.count(stretch => stretch > 2m) == 0
+}
+
+test "a verdict is listed once, and doesn't hide a machine that has come back" (
+  count: OfficeSize,
+  seed: Int,
+) {
+  (plan, lost) = office_that_loses_one(count, seed, "for 2h")
+  outcome = run(plan)
+  expect outcome.history.verdicts.size <= 1
+
+  back = plan.machines[lost].outages.next(0s)?.end else panic("it comes back")
+  expect outcome.history.gaps.all(gap => gap.machine != lost)
+  expect outcome.history.verdicts.all(verdict => verdict.at <= back + 50ms)
+  for index, demand in plan.demands {
+    if demand.request.machine == lost and demand.at >= back {
+      expect outcome.clients[index].status is :served(_)
+    }
+  }
+}
