@@ -1,15 +1,12 @@
 # Notes
 
 ## Open questions
-- **Should a verdict outlast a machine that slept through it?** Today it doesn't. That machine
-  adopts the missing one, and everyone presumes it asleep again until its check fails. If a request
-  led to the verdict, that can take up to `check_every`. The alternative is a new message that has
-  the adopter check at once.
+None.
 
 ## Rules that must always hold
 1. A watcher never goes to sleep until another machine has accepted all its sleepers, and itself.
 2. A sleeper is marked gone only after the full series of wake attempts has failed. That includes
-   the time to resume after the last one.
+   the time to resume after the last one. An old verdict never hides a machine that has come back.
 3. Two watchers that discover each other agree on which one stays: never both, and never neither.
    So do two drowsy machines, on which one stays awake.
 4. Lost, late or repeated packets never leave a sleeper without a watcher. Only a crash can, or a
@@ -17,6 +14,9 @@
 5. A machine never sleeps while someone is using it.
 6. The same scenario and seed always give the same report.
 7. Any machine that nobody answers for can be found by a probe, in an office of any size.
+8. A machine that was marked gone, and is still down, isn't passed off as a sleeper just because a
+   neighbor slept through the news. With the default settings, no loss and no other crash, nobody
+   answers for it for more than two minutes at a stretch, even if all who heard are asleep.
 
 ## Other rules that a user would notice
 - A `daily` use that runs past midnight covers the morning of day 1 too, as does one that starts at
@@ -36,10 +36,16 @@
   If nobody else is up, it probes slowly at first, and wakes the sleepers whose notes it missed.
 - A sleeper may be adopted under the note from an earlier sleep. That note is handed on like any
   other, and sets the time of its check. A verdict under it doesn't sway a machine with later news,
-  which adopts the sleeper and checks for itself.
+  which adopts the sleeper and checks at once.
 - A machine that falls silent without leaving a note is checked at once, and a request for any
   service gets an answer from its finder.
 - Other machines take a watcher's word that a sleeper is gone, unless they watch it themselves.
+  Then they check at once. Hearing that someone watches that same sleep doesn't change their minds.
+- A verdict that's passed on later only brings a check forward, and changes nobody's presumption. So
+  a machine that slept through one may still adopt the missing machine, and answer for it during one
+  series of wake attempts. If that check wakes a sleeper, its reason is "thought gone".
+- A machine remembers a verdict, through sleeps and crashes, until it hears that the missing one is
+  awake or has left a later note.
 - A machine that's marked gone is still probed, and gets one wake packet each time that nobody
   answers. So a wrong verdict is undone.
 - A sleeper is unwatched when no awake machine answers for it. One that's down doesn't count.

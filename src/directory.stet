@@ -1,23 +1,66 @@
 // What one machine presumes about each machine in the office. It's kept on disk, so it outlasts a
 // sleep or a crash, though it's out of date afterward.
-import ./messages { Duty, MachineId, Message, Note, Stamp }
+import ./messages { Absence, Duty, MachineId, Message, Note, Stamp }
 
 pub type Presumed = awake | asleep(Frozen<Note>?) | gone
 pub data Entry { stamp: Stamp, state: Presumed }
 
-pub type Directory { pub readonly entries: List<Entry> }
+pub type Directory {
+  pub readonly entries: List<Entry>,
+  pub readonly marked_gone_at: Map<MachineId, Duration> = Map(),  // until it's known to be back
+}
 
 pub fn Directory.new(machine_count: Size) -> Directory {
   Directory { entries: List.filled(machine_count, Entry { stamp: 0, state: :awake }) }
 }
 
-// Keeps the news unless it's old. Others can only speak of a machine under its last stamp, so they
-// may overrule what's known for that stamp. A machine that is awake has to say so with a new one.
+// Others can only speak of a machine under its last stamp, so they may overrule what's known for
+// that stamp, but only in this direction. A machine that is awake has to say so with a new one.
+table overrules(news: Presumed, known: Presumed) -> Bool {
+  :asleep(_) | :awake => true
+  :gone      | _      => true
+  _          | _      => false
+}
+
+// Keeps the news unless it's old.
 pub fn Directory.record(edit self, machine: MachineId, stamp: Stamp, state: Presumed) {
   known = @entries[machine].stamp
-  if stamp > known or (stamp == known and state is not :awake) {
+  if stamp > known or (stamp == known and overrules(state, @entries[machine].state)) {
     @entries[machine] = Entry { stamp, state }
+    forget_if_back(edit @marked_gone_at, machine, state)
   }
+}
+
+fn forget_if_back(
+  edit marked_gone_at: Map<MachineId, Duration>,
+  machine: MachineId,
+  news: Presumed,
+) {
+  claim every other, marked_at in marked_gone_at { (old marked_gone_at).get(other) == marked_at }
+
+  marked_at = marked_gone_at.get(machine) else return
+  if news is :awake or has_slept_since(news, marked_at) { marked_gone_at.swap_remove(machine) }
+}
+
+fn has_slept_since(state: Presumed, time: Duration) -> Bool {
+  state is :asleep(some(note)) and note.left_at > time
+}
+
+// Keeps the latest verdict on each machine, unless that machine has left a note since.
+pub fn Directory.record_absence(edit self, absence: Absence) {
+  Absence { machine, marked_at } = absence
+  if has_slept_since(@entries[machine].state, marked_at) { return }
+  @marked_gone_at[machine] = max(@marked_gone_at.get(machine) else marked_at, marked_at)
+}
+
+pub fn Directory.absences(self) -> List<Absence> {
+  @marked_gone_at.map((machine, marked_at) => Absence { machine, marked_at })
+}
+
+// Returns the verdict that casts doubt on a duty, if there is one.
+pub fn Directory.doubt(self, duty: Duty) -> Absence? {
+  absence = Absence { machine: duty.machine, marked_at: try @marked_gone_at.get(duty.machine) }
+  if absence.casts_doubt_on(duty) { absence } else { none }
 }
 
 pub fn Directory.is_stale(self, machine: MachineId, stamp: Stamp) -> Bool {
@@ -61,7 +104,7 @@ pub spec fn tells(sender: MachineId, message: Message, machine: Int, entry: Entr
     :gone(subject, stamp) => machine == subject and entry == Entry { stamp, state: :gone }
     :watching(duties) => describes(duties, machine, entry)
     :offer(offer) => describes(offer.duties, machine, entry)
-    :seeking | :willing | :accepted(_) | :wake(_) | :probe(_) => false
+    :seeking | :willing | :accepted(_) | :wake(_) | :missing(_) | :probe(_) => false
   }
 }
 

@@ -16,3 +16,29 @@ test "a machine that was thought gone comes back with a new stamp, and not by a 
   directory.record(1, 6, :awake)
   expect directory.awake_count() == 2
 }
+
+test "a watcher's word doesn't undo a verdict on the same sleep" {
+  var directory = Directory.new(2)
+  directory.record(1, 5, :gone)
+  directory.record(1, 5, :asleep(none))
+  expect directory.entries[1].state == :gone
+}
+
+fn note_from(left_at: Duration) -> Frozen<Note> {
+  Frozen.of(Note { services: [], left_at, wakes_at: none })
+}
+
+test "the latest verdict is kept until the machine says it's awake, or leaves a later note" {
+  (state, is_kept) = each<(Presumed, Bool)>(
+    (:awake, false),
+    (:asleep(note_from(2h + 1us)), false),
+    (:asleep(note_from(2h)), true),
+    (:asleep(none), true),
+    (:gone, true),
+  )
+
+  var directory = Directory.new(2)
+  for marked_at in [1h, 2h, 90m] { directory.record_absence(Absence { machine: 1, marked_at }) }
+  directory.record(1, 5, state)
+  expect directory.absences() == if is_kept { [Absence { machine: 1, marked_at: 2h }] } else { [] }
+}

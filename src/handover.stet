@@ -42,7 +42,8 @@ fn Node.make_offer(edit self, now: Duration, successor: MachineId) -> List<Actio
   @stamp += 1
   note = Frozen.of(Note { services: @services, left_at: now, wakes_at: @expected_use })
   own_duty = Duty { machine: @id, stamp: @stamp, note }
-  offer = Offer { stamp: @stamp, duties: @watchlist.duties() + [own_duty] }
+  duties = @watchlist.duties() + [own_duty]
+  offer = Offer { stamp: @stamp, duties, absences: @directory.absences() }
   @handover = Handover { successor, offer, note }
   @next_seek = now + @policy.handover_retry
   [:send(:machine(successor), :offer(offer))]
@@ -69,6 +70,8 @@ fn Node.consider_offer(edit self, now: Duration, sender: MachineId, offer: Offer
     @inherit(duty)
   }
 
+  @note_absences(offer.absences)
+
   @hello(now) + [:send(:machine(sender), :accepted(offer.stamp))] + @probe_outdated(offer.duties)
 }
 
@@ -89,7 +92,7 @@ fn Node.inherit(edit self, duty: Duty) {
   if duty.machine == @id { return }
   @directory.record(duty.machine, duty.stamp, :asleep(duty.note))
   @probes.swap_remove(duty.machine)
-  @watchlist.take_on(Duty { ..duty, term: duty.term + 1 }, @policy)
+  @watch_over(Duty { ..duty, term: duty.term + 1 })
 }
 
 pub spec fn accepts(input: Input, open: Handover) -> Bool {

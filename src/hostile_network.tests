@@ -59,9 +59,12 @@ fn Office.step(edit self, id: MachineId, input: Input) {
 }
 
 fn Office.check_wake_attempts(edit self, watcher: MachineId, sleepers: [Sleep], action: Action) {
-  if action is :send(:machine(machine), :wake(reason)) and reason is not :second_chance {
-    sleep = sleepers.first_where(each => each.machine == machine) else panic("it isn't watched")
-    @wake_times.get_or_insert((watcher, sleep), []).push(@now)
+  if action is :send(:machine(machine), :wake(reason)) {
+    if sleepers.first_where(each => each.machine == machine) is some(sleep) {
+      @wake_times.get_or_insert((watcher, sleep), []).push(@now)
+    } else {
+      expect reason == :second_chance
+    }
   }
 
   if action is :send(_, :gone(machine, stamp)) {

@@ -24,8 +24,16 @@ pub table WakeReason | label: Str {
   second_chance      | "thought gone"
 }
 
-// A drowsy machine's sleepers, with the machine itself among them.
-pub data Offer { stamp: Stamp, duties: List<Duty> }
+// That a machine was marked gone, and when. It may have come back since, so this is only ever a
+// reason to check. It has a time and no stamp, since the verdict may have been under an old note.
+pub data Absence { machine: MachineId, marked_at: Duration }
+
+pub fn Absence.casts_doubt_on(self, duty: Duty) -> Bool {
+  duty.machine == @machine and duty.note is some(note) and note.left_at <= @marked_at
+}
+
+// A drowsy machine's sleepers, with the machine itself among them, and the absences it knows of.
+pub data Offer { stamp: Stamp, duties: List<Duty>, absences: List<Absence> = [] }
 
 pub type Message =
   | awake(Stamp)
@@ -37,7 +45,8 @@ pub type Message =
   | goodnight(Stamp, Frozen<Note>)
   | wake(WakeReason)  // the only packet that a sleeping machine hears
   | gone(MachineId, Stamp)
-  | probe(MachineId)  // Is anyone answering for this machine?
+  | missing(List<Absence>)  // These sleepers of yours were marked gone after they left their notes.
+  | probe(MachineId)        // Is anyone answering for this machine?
 
 // A watcher takes over its sleeper's address, so a packet to `address` reaches both of them.
 pub type Destination = everyone | machine(MachineId) | address(MachineId)

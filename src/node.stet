@@ -4,7 +4,7 @@ part handover, pairs, probing, waking
 
 import random
 import ./directory { Directory, Entry, Presumed, describes, entry_for, tells }
-import ./messages { Action, Duty, MachineId, Message, Note, Offer, Request, Stamp }
+import ./messages { Absence, Action, Duty, MachineId, Message, Note, Offer, Request, Stamp }
 import ./policy { Policy }
 import ./series { Series }
 import ./watchlist { Watchlist, outranks }
@@ -52,6 +52,11 @@ pub type Node {
 
   // No sleeper's check is put off, however often it's handed over.
   claim @watchlist.has_timely_checks(@policy)
+
+  // It never puts off the check of a sleeper that it knows was marked gone after it left its note.
+  claim every machine, marked_at in @directory.marked_gone_at {
+    @watchlist.has_heeded(Absence { machine, marked_at })
+  }
 
   // An open offer holds the machine itself and every sleeper that it has now. So whatever adds a
   // sleeper has to withdraw the offer first.
@@ -224,16 +229,20 @@ pub fn Node.step(edit self, now: Duration, input: Input) -> List<Action> {
     }
   }
 
-  // That gives it no new duty, and its only answer names the shared sleepers that it has kept.
+  // That gives it no new duty, and its only answers name the shared sleepers that it has kept, and
+  // those that were marked gone.
   claim if input is :packet(_, :watching(_)) {
-    result is [] | [:send(_, :watching(_))]
+    (result is [] | [:send(_, :watching(_) | :missing(_))]
+        or result is [:send(_, :watching(_)), :send(_, :missing(_))])
       and every _, watch in @watchlist.watches { (old @watchlist).holds(watch.duty) }
   }
 
   claim if input is :packet(rival, :watching(duties)) {
     every theirs in duties {
       if @watchlist.watches.get(theirs.machine) is some(watch) {
-        result is [:send(to, :watching(kept))] and to == :machine(rival) and kept.has(watch.duty)
+        result is [:send(to, :watching(kept)), ..]
+          and to == :machine(rival)
+          and kept.has(watch.duty)
       }
     }
   }
@@ -401,7 +410,8 @@ fn Node.receive(edit self, now: Duration, sender: MachineId, message: Message) -
       @stay_up_until(now + @policy.linger)
       return @reply_awake(sender)
     }
-    :gone(machine, stamp) => @hear_gone(machine, stamp)
+    :gone(machine, stamp) => @hear_gone(now, machine, stamp)
+    :missing(absences) => @note_absences(absences)
     :probe(machine) => return @answer_probe(sender, machine)
   }
 
@@ -530,7 +540,7 @@ pub spec fn Node.may_say(self, message: Message, before: Node) -> Bool {
         }
     }
     :gone(machine, _) => not @watchlist.watches.has(machine)
-    :seeking | :willing | :accepted(_) | :wake(_) | :probe(_) => @power is :awake
+    :seeking | :willing | :accepted(_) | :wake(_) | :missing(_) | :probe(_) => @power is :awake
   }
 }
 
@@ -572,7 +582,33 @@ spec fn Node.keeps_only_what_it_wins(self, rival: MachineId, rival_duties: [Duty
 }
 
 // Where both machines watch a sleeper, the one that stays says so, in case the other hasn't heard.
+// A watcher that has missed a verdict is told of it.
 fn Node.hear_watcher(edit self, rival: MachineId, duties: [Duty]) -> List<Action> {
+  claim every machine, watch in (old @watchlist).watches {
+    @watchlist.watches.get(machine) == watch or @loses(watch.duty, rival, duties)
+  }
+
+  claim @keeps_only_what_it_wins(rival, duties)
+  claim @watchlist.has_no_attempt_since(old @watchlist)
+  claim every _, watch in @watchlist.watches { (old @watchlist).holds(watch.duty) }
+  claim @directory.has_only_learned(old @directory, duties)
+  claim every machine, entry in (old @directory).entries {
+    @directory.entries[machine].stamp >= entry.stamp
+  }
+
+  claim result is [] | [:send(_, :watching(_) | :missing(_))]
+    or result is [:send(_, :watching(_)), :send(_, :missing(_))]
+
+  claim if result is [:send(_, :watching(kept)), ..] {
+    every duty in kept { @watchlist.holds(duty) }
+  }
+
+  claim every theirs in duties {
+    if @watchlist.watches.get(theirs.machine) is some(watch) {
+      result is [:send(to, :watching(kept)), ..] and to == :machine(rival) and kept.has(watch.duty)
+    }
+  }
+
   for at, duty in duties {
     invariant every machine, watch in (old @watchlist).watches {
       @watchlist.watches.get(machine) == watch or @loses(watch.duty, rival, duties[..at])
@@ -588,5 +624,9 @@ fn Node.hear_watcher(edit self, rival: MachineId, duties: [Duty]) -> List<Action
   }
 
   kept = duties.filter_map(duty => @watchlist.watches.get(duty.machine)?.duty)
-  if kept.is_empty() { [] } else { [:send(:machine(rival), :watching(kept))] }
+  doubts = duties.filter_map(duty => @directory.doubt(duty))
+  var answers = List<Action>()
+  if not kept.is_empty() { answers.push(:send(:machine(rival), :watching(kept))) }
+  if not doubts.is_empty() { answers.push(:send(:machine(rival), :missing(doubts))) }
+  answers
 }

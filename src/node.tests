@@ -266,6 +266,51 @@ test "a successor takes on a sleeper even if it has later news than the watcher'
   expect cy.power == :asleep and bob.sleepers() == [0, 2]
 }
 
+// Returns ann, who has slept since 1h, and cy, who is in use and has adopted her by 2h.
+fn sleeper_and_adopter() -> (Node, Node) {
+  (ann, bob) = sleeper_and_watcher()
+  var cy = bystander(ann, bob)
+  _ = cy.run_alone(1h, 2h)
+  (ann, cy)
+}
+
+test "an adopter that's told of a verdict makes every wake attempt itself, under any stamp" {
+  var (ann, cy) = sleeper_and_adopter()
+  var bob = busy_machine(1)
+  _ = bob.step(90m, :packet(2, :gone(0, ann.stamp + each(-1, 0, 1))))
+  _ = cy.hear(2h, 1, bob.hear(2h, 2, cy.step(2h, :user_arrived)))
+  expect wakes_for_ann(cy.run_alone(2h, 2h + 34s)) == 10 and cy.presumes(0) is :asleep(_)
+
+  _ = bob.hear(2h + 35s, 2, cy.run_due_tasks(2h + 35s))
+  expect cy.sleepers() == [] and cy.presumes(0) == :gone and bob.presumes(0) == :gone
+}
+
+test "a wrong verdict that reaches a watcher is undone by its check" {
+  var (ann, cy) = sleeper_and_adopter()
+  news = each<Message>(:gone(0, ann.stamp), :missing([Absence { machine: 0, marked_at: 90m }]))
+  _ = cy.step(2h, :packet(1, news))
+  _ = ann.hear(2h, 2, cy.run_due_tasks(2h))
+  _ = cy.hear(2h + 5s, 0, ann.run_due_tasks(2h + 5s))
+  expect ann.power == :awake and cy.presumes(0) == :awake
+  expect not cy.directory.marked_gone_at.has(0)
+}
+
+test "a verdict from before a sleeper's note doesn't wake it, and isn't kept" {
+  var (ann, bob) = sleeper_and_watcher()
+  var cy = busy_machine(2)
+  _ = cy.step(30m, :packet(1, :gone(0, 0)))
+  if each(true, false) {
+    expect cy.hear(2h, 1, bob.step(2h, :user_arrived)) == []
+    expect cy.presumes(0) is :asleep(_) and cy.directory.absences() == []
+  } else {
+    _ = cy.step(30m, :user_left(none))
+    _ = bob.hear(2h, 2, cy.offer_to(1, 2h))
+    expect bob.sleepers() == [0, 2] and bob.directory.absences() == []
+  }
+
+  expect ann.power == :asleep and wakes_for_ann(bob.run_alone(2h, 3h)) == 0
+}
+
 test "a successor soon lets go of a sleeper that woke while the offer was on its way" {
   var (ann, bob) = sleeper_and_watcher()
   var cy = busy_machine(2)

@@ -25,9 +25,9 @@ pub fn two_watchers_agree(
   answer = second.step(now, :packet(first.id, :watching(said)))
   prove second.watchlist.watches.has(sleeper) != first_wins
   prove first_wins or second.watchlist.holds(theirs)
-  if answer is [:send(to, message)] and to == :machine(first.id) {
-    prove message is :watching(kept) and first.loses(ours, second.id, kept) != first_wins
-    _ = first.step(now, :packet(second.id, message))
+  if answer is [:send(to, :watching(kept)), ..] and to == :machine(first.id) {
+    prove first.loses(ours, second.id, kept) != first_wins
+    _ = first.step(now, :packet(second.id, :watching(kept)))
     prove first.watchlist.watches.has(sleeper) == first_wins
   }
 

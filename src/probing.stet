@@ -57,6 +57,6 @@ fn Node.handle_silence(edit self, target: MachineId) -> List<Action> {
   duty = Duty { machine: target, stamp: entry.stamp, note }
   withdrawal = @withdraw_offer()
   @directory.record(target, duty.stamp, :asleep(note))
-  @watchlist.take_on(duty, @policy)
+  @watch_over(duty)
   withdrawal + [:send(:everyone, :watching([duty]))]
 }

@@ -37,11 +37,11 @@ pub fn Series.advance(
   :send
 }
 
-// Brings the first attempt forward to now. A series that has begun keeps its pace, or a burst of
-// requests could use up the attempts before the machine had time to resume.
-pub fn Series.start_now(edit self, now: Duration) {
+// Brings the first attempt forward to `time`. A series that has begun keeps its pace, or a burst
+// of requests could use up the attempts before the machine had time to resume.
+pub fn Series.start_by(edit self, time: Duration) {
   claim @sent == old @sent
-  claim @due == if @sent == 0 { min(old @due, now) } else { old @due }
+  claim @due == if @sent == 0 { min(old @due, time) } else { old @due }
 
-  if @sent == 0 { @due = min(@due, now) }
+  if @sent == 0 { @due = min(@due, time) }
 }

@@ -12,9 +12,9 @@ test "a late clock skips no attempt" {
 
 test "a series can be started early, but not hurried once it has begun" {
   var series = Series.starting_at(6h)
-  series.start_now(1h)
+  series.start_by(1h)
   expect series.advance(1h, 2, 3s) == :send
 
-  series.start_now(1h + 1s)
+  series.start_by(1h + 1s)
   expect series.advance(1h + 1s, 2, 3s) == :wait
 }

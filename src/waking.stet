@@ -29,13 +29,51 @@ fn Node.try_waking(edit self, now: Duration, machine: MachineId) -> List<Action>
     :send => [:send(:machine(machine), :wake(reason))]
     :failed => {
       @directory.record(machine, stamp, :gone)
+      @directory.record_absence(Absence { machine, marked_at: now })
       [:send(:everyone, :gone(machine, stamp))]
     }
   }
 }
 
 // A watcher takes nobody's word that its own sleeper is gone, since the fault may be in the other
-// machine's link.
-fn Node.hear_gone(edit self, machine: MachineId, stamp: Stamp) {
+// machine's link. It checks for itself.
+fn Node.hear_gone(edit self, now: Duration, machine: MachineId, stamp: Stamp) {
+  claim @watchlist.has_only_hastened(old @watchlist)
+  claim @directory.entries.size == old @directory.entries.size
+  claim every other, entry in @directory.entries {
+    before = (old @directory).entries[other]
+    entry == before
+      or (other == machine and entry == Entry { stamp, state: :gone } and stamp >= before.stamp)
+  }
+
   if not @watchlist.watches.has(machine) { @learn(machine, stamp, :gone) }
+  @note_absences([Absence { machine, marked_at: now }])
+}
+
+fn Node.note_absences(edit self, absences: [Absence]) {
+  claim @watchlist.has_only_hastened(old @watchlist)
+  claim every absence in absences { @watchlist.has_heeded(absence) }
+  claim @directory.entries == old @directory.entries
+
+  for at, absence in absences {
+    invariant @watchlist.has_only_hastened(old @watchlist)
+    invariant every earlier in absences[..at] { @watchlist.has_heeded(earlier) }
+
+    @directory.record_absence(absence)
+    @watchlist.heed(absence)
+  }
+}
+
+// Takes on a sleeper, and checks at once if it has been marked gone since it left that note.
+fn Node.watch_over(edit self, duty: Duty) {
+  proved require @power is :awake and @handover is none and not @probes.has(duty.machine)
+  claim @watchlist.has_no_attempt_since(old @watchlist)
+  claim @watchlist.covers(duty)
+  claim every _, watch in (old @watchlist).watches { @watchlist.covers(watch.duty) }
+  claim every _, watch in @watchlist.watches {
+    watch.duty == duty or (old @watchlist).has_note_of(watch.duty)
+  }
+
+  @watchlist.take_on(duty, @policy)
+  if @directory.doubt(duty) is some(absence) { @watchlist.heed(absence) }
 }

@@ -1,5 +1,5 @@
 // The sleepers that one machine watches over, and the wake attempts for each.
-import ./messages { Duty, MachineId, Stamp, WakeReason }
+import ./messages { Absence, Duty, MachineId, Stamp, WakeReason }
 import ./policy { Policy }
 import ./series { Progress, Series }
 
@@ -83,6 +83,27 @@ pub spec fn Watchlist.has_no_attempt_since(self, before: Watchlist) -> Bool {
   }
 }
 
+// Says whether the list is as it was `before`, but for checks that have been brought forward.
+pub spec fn Watchlist.has_only_hastened(self, before: Watchlist) -> Bool {
+  @has_no_attempt_since(before)
+    and (every _, earlier in before.watches { @holds(earlier.duty) })
+    and every machine, watch in @watches {
+      before.watches.get(machine) is some(earlier)
+        and watch.duty == earlier.duty
+        and watch.series.sent == earlier.series.sent
+        and watch.series.due <= earlier.series.due
+    }
+}
+
+// Says whether the wake attempts have begun or are due, if the sleeper's note is from before this.
+pub spec fn Watchlist.has_heeded(self, absence: Absence) -> Bool {
+  if @watches.get(absence.machine) is some(watch)
+      and watch.duty.note is some(note)
+      and note.left_at <= absence.marked_at {
+    watch.series.sent > 0 or watch.series.due <= absence.marked_at
+  }
+}
+
 pub fn Watchlist.take_on(edit self, duty: Duty, policy: Policy) {
   claim @covers(duty)
 
@@ -113,8 +134,18 @@ pub fn Watchlist.meet(edit self, owner: MachineId, rival: MachineId, rival_duty:
 
 pub fn Watchlist.wake_on_demand(edit self, machine: MachineId, now: Duration) {
   edit watch = @watches.get(machine) else return
-  watch.series.start_now(now)
+  watch.series.start_by(now)
   watch.reason = :request
+}
+
+// Makes a sleeper's check due at once, if it was marked gone after it left its note.
+pub fn Watchlist.heed(edit self, absence: Absence) {
+  claim @has_only_hastened(old self) and @has_heeded(absence)
+
+  edit watch = @watches.get(absence.machine) else return
+  if not absence.casts_doubt_on(watch.duty) { return }
+  watch.series.start_by(absence.marked_at)
+  watch.reason = :second_chance
 }
 
 // Takes the next step in a sleeper's wake attempts. If they have all failed, the watch ends.
