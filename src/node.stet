@@ -362,6 +362,22 @@ pub fn Node.step(edit self, now: Duration, input: Input) -> List<Action> {
     }
   }
 
+  // It passes on each verdict that it remembers, to its successor and to a watcher that missed it.
+  claim if @handover is some(open) and @handover != old @handover {
+    every machine, marked_at in @directory.marked_gone_at {
+      open.offer.absences.has(Absence { machine, marked_at })
+    }
+  }
+
+  claim if old @power is :awake and input is :packet(rival, :watching(duties)) {
+    @tells_of_verdicts(rival, duties, result)
+  }
+
+  // A watcher that's told of a verdict checks at once.
+  claim if input is :packet(_, :missing(absences)) {
+    every absence in absences { @watchlist.has_heeded(absence) }
+  }
+
   match input {
     :tick => @tick(now)
     :packet(sender, message) => {
@@ -581,6 +597,19 @@ spec fn Node.keeps_only_what_it_wins(self, rival: MachineId, rival_duties: [Duty
   }
 }
 
+// Says whether the actions tell `rival` of each verdict that came after one of its sleepers' notes.
+spec fn Node.tells_of_verdicts(self, rival: MachineId, duties: [Duty], actions: [Action]) -> Bool {
+  every duty in duties {
+    if @directory.marked_gone_at.get(duty.machine) is some(marked_at)
+        and duty.note is some(note)
+        and note.left_at <= marked_at {
+      actions.last() is some(:send(to, :missing(absences)))
+        and to == :machine(rival)
+        and absences.has(Absence { machine: duty.machine, marked_at })
+    }
+  }
+}
+
 // Where both machines watch a sleeper, the one that stays says so, in case the other hasn't heard.
 // A watcher that has missed a verdict is told of it.
 fn Node.hear_watcher(edit self, rival: MachineId, duties: [Duty]) -> List<Action> {
@@ -608,6 +637,8 @@ fn Node.hear_watcher(edit self, rival: MachineId, duties: [Duty]) -> List<Action
       result is [:send(to, :watching(kept)), ..] and to == :machine(rival) and kept.has(watch.duty)
     }
   }
+
+  claim @tells_of_verdicts(rival, duties, result)
 
   for at, duty in duties {
     invariant every machine, watch in (old @watchlist).watches {

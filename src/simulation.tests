@@ -427,13 +427,14 @@ test "that holds in 300 small offices, most of which do reach a verdict" {
   expect stretches.count(stretch => stretch > 2m) == 0
 }
 
-test "a verdict is listed once, and doesn't hide a machine that has come back" (
+test "a verdict is listed once, and doesn't hide or wake a machine that has come back" (
   count: OfficeSize,
   seed: Int,
 ) {
   (plan, lost) = office_that_loses_one(count, seed, "for 2h")
   outcome = run(plan)
   expect outcome.history.verdicts.size <= 1
+  expect not outcome.history.records[lost].needless_wakings.has(:second_chance)
 
   back = plan.machines[lost].outages.next(0s)?.end else panic("it comes back")
   expect outcome.history.gaps.all(gap => gap.machine != lost)
