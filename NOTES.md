@@ -17,12 +17,20 @@ None.
 8. A machine that was marked gone, and is still down, isn't passed off as a sleeper just because a
    neighbor slept through the news. With the default settings, no loss and no other crash, nobody
    answers for it for more than two minutes at a stretch, even if all who heard are asleep.
+9. Unless a machine has crashed, the whole reserve is awake at every moment, however packets are
+   lost, delayed or repeated. Two machines never both sleep because each counted on the other.
+10. With no loss, a reserve of 2 or more that a crash has left short is refilled, so long as some
+    machine is awake and enough aren't down. With the default timings and no more crashes, that
+    takes at most two minutes, plus one for each machine that's down, and each crash leads to one
+    `reserve` waking at most.
+11. With a reserve of 2 or more, the report lists every stretch in which the office was short, and
+    no other.
 
 ## Other rules that a user would notice
 - A `daily` use that runs past midnight covers the morning of day 1 too, as does one that starts at
   24:00. A `weekdays` use doesn't, since the day before is a Sunday, and nor does a `day N` use.
-- An idle office keeps just one machine awake. If that one crashes, the sleepers are unwatched until
-  some machine is used or restarts.
+- An idle office keeps just `keep_awake` machines awake. If they all crash, the sleepers are
+  unwatched until some machine is used or restarts.
 - One packet settles which of two watchers stays, with no confirmation. So a very late one, from a
   watcher that has since crashed or given up, can take a sleeper from its adopter until the next
   probe. That shows up with a `delay` of 10 s or so.
