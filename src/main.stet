@@ -1,7 +1,7 @@
 import cli
 import io
 import system
-import ./policy { Interval }
+import ./policy { Count, Interval, Policy }
 import ./report
 import ./scenario { Percent, Scenario }
 import ./simulation
@@ -12,10 +12,15 @@ data Options {
   run: Interval?,        // how long to run, in place of the scenario's length
   loss: Percent?,        // the packets to lose, from 0 to 100, in place of the scenario's
   seed: Int?,            // the random seed, in place of the scenario's
+  keep_awake: Count?,    // how many machines to keep awake, in place of the scenario's
 }
 
 Options is cli.Cli {
-  file as "SCENARIO", run as "--run DURATION", loss as "--loss PERCENT", seed as "--seed NUMBER"
+  file as "SCENARIO",
+  run as "--run DURATION",
+  loss as "--loss PERCENT",
+  seed as "--seed NUMBER",
+  keep_awake as "--keep-awake COUNT"
 }
 
 fn load(options: Options) -> Scenario {
@@ -27,6 +32,7 @@ fn load(options: Options) -> Scenario {
     length: options.run else plan.length,
     loss: options.loss else plan.loss,
     seed: options.seed else plan.seed,
+    policy: Policy { ..plan.policy, keep_awake: options.keep_awake else plan.policy.keep_awake },
   }
 }
 

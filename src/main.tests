@@ -31,6 +31,22 @@ test "options take the place of the scenario's lines" with scenarios {
   })
 }
 
+test "--keep-awake takes the place of the setting, and has to be a count" with scenarios {
+  with_tool(() => {
+    with_reserve = "{office}\nset keep_awake 2"
+    expect run_command("- --keep-awake 1", input: with_reserve) == run_command("office")
+
+    result = run_command("- --keep-awake 3", input: with_reserve)
+    expect result.stdout.lines()[0].ends_with("and seed 5, keeping 3 awake")
+    expect result == run_command("-", input: "{office}\nset keep_awake 3")
+
+    for count in ["0", "-1", "1.5", "two"] {
+      refused = run_command("office --keep-awake {count}")
+      expect refused.exit_code == 2 and refused.stdout == ""
+    }
+  })
+}
+
 test "a mistake in the scenario exits with 1" with scenarios {
   with_tool(() => {
     expect run_command("-", input: "machine ann\n\nmachine ann") == CommandResult {

@@ -1,7 +1,8 @@
 // The timings and counts that every machine in an office shares.
 
 pub type Interval = Duration where it > 0s
-pub type Attempts = Int where it >= 1
+pub type Count = Int where it >= 1
+pub type Attempts = Count
 
 pub data Policy {
   idle_after: Interval = 10m,      // from the last use until the machine wants to sleep
@@ -16,4 +17,8 @@ pub data Policy {
   probe_attempts: Attempts = 8,
   wake_attempts: Attempts = 10,
   request_attempts: Attempts = 20,  // how often a client asks before it gives up
+  keep_awake: Count = 1,            // how many machines stay awake, as a reserve
 }
+
+// One machine stays up in any case, to watch the rest, so the reserve's rules begin at two.
+pub fn Policy.has_reserve(self) -> Bool { @keep_awake >= 2 }

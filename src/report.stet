@@ -48,7 +48,14 @@ fn Report.name(self, id: MachineId) -> Text { @plan.machines[id].name }
 
 fn Report.heading(self) -> Text {
   machines = @plan.machines.size.with_noun("machine", "machines")
-  "{machines} at {format_time(@plan.length)}, with {@plan.loss}% loss and seed {@plan.seed}\n"
+  reserve = if @plan.policy.has_reserve() {
+    ", keeping {@plan.policy.keep_awake} awake"
+  } else {
+    ""
+  }
+
+  "{machines} at {format_time(@plan.length)}, with {@plan.loss}% loss and seed {@plan.seed}"
+    + "{reserve}\n"
 }
 
 fn Report.machines(self) -> Text {

@@ -1,7 +1,7 @@
 // A scenario file says what happens in an office. README.md describes its lines.
 import time
 import ./messages { MachineId, Request }
-import ./policy { Attempts, Interval, Policy }
+import ./policy { Count, Interval, Policy }
 import ./schedule { Days, Rule, Schedule, Span, day, parse_day, parse_time_of_day }
 
 pub type Percent = F64 where 0.0 <= it <= 100.0, "must be from 0 to 100"
@@ -132,9 +132,10 @@ fn set(edit rules: Policy, setting: Str, value: Str) {
     "check_every" => rules.check_every = read_interval(value)
     "overdue_after" => rules.overdue_after = read_interval(value)
     "reply_wait" => rules.reply_wait = read_interval(value)
-    "probe_attempts" => rules.probe_attempts = read_attempts(value)
-    "wake_attempts" => rules.wake_attempts = read_attempts(value)
-    "request_attempts" => rules.request_attempts = read_attempts(value)
+    "probe_attempts" => rules.probe_attempts = read_count(value)
+    "wake_attempts" => rules.wake_attempts = read_count(value)
+    "request_attempts" => rules.request_attempts = read_count(value)
+    "keep_awake" => rules.keep_awake = read_count(value)
     else => fail BadLine { message: "there is no setting named {setting}" }
   }
 }
@@ -144,7 +145,7 @@ fn read_interval(text: Str) -> Interval {
   fail expected("a duration above zero, such as 90s, 5m or 2d", text)
 }
 
-fn read_attempts(text: Str) -> Attempts {
+fn read_count(text: Str) -> Count {
   if text.to_int() is some(count) and count >= 1 { return count }
   fail expected("a count of 1 or more", text)
 }

@@ -57,6 +57,8 @@ test complaint {
   "loss 0.5"                 => `expected a percentage from 0% to 100%, but found "0.5"`
   "set linger 0s"            => `expected a duration above zero, such as 90s, 5m or 2d, but found "0s"`
   "set wake_attempts 0"      => `expected a count of 1 or more, but found "0"`
+  "set keep_awake 0"         => `expected a count of 1 or more, but found "0"`
+  "set keep_awake 1.5"       => `expected a count of 1 or more, but found "1.5"`
   "set speed 1"              => "there is no setting named speed"
 }
 
@@ -85,6 +87,7 @@ test "each setting changes its own field" {
     set probe_attempts 1
     set wake_attempts 2
     set request_attempts 3
+    set keep_awake 4
     """
 
   expect parse(text).policy == Policy {
@@ -100,5 +103,6 @@ test "each setting changes its own field" {
     probe_attempts: 1,
     wake_attempts: 2,
     request_attempts: 3,
+    keep_awake: 4,
   }
 }
