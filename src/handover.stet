@@ -1,5 +1,6 @@
-// Going to sleep. A drowsy machine asks who is willing, offers its sleepers and its own note to the
-// first that answers, and sleeps once that offer is accepted. If anything is lost, it asks again.
+// Going to sleep. A drowsy machine asks who is willing to stay up. When `keep_awake` have agreed,
+// it offers its sleepers and its own note to the first listed of them, and sleeps once that offer
+// is accepted. If anything is lost, it asks again.
 part of node
 
 fn Node.is_drowsy(self, now: Duration) -> Bool {
@@ -24,9 +25,49 @@ pub proof fn one_of_two_drowsy_machines_stays_up(first: Node, second: Node, now:
   claim first.would_relieve(second.id, now) != second.would_relieve(first.id, now)
 }
 
+// An office that's no larger than its reserve never sleeps, so there's no use in asking.
+fn Node.is_always_needed(self) -> Bool {
+  @policy.has_reserve() and @directory.entries.size <= @policy.keep_awake
+}
+
 fn Node.seek_successor(edit self, now: Duration) -> List<Action> {
   @next_seek = now + @policy.handover_retry
-  @withdraw_offer() + [:send(:everyone, :seeking)]
+  withdrawal = @withdraw_offer()
+  @backers.clear()
+  withdrawal + [:send(:everyone, :seeking(@place))]
+}
+
+// A machine only counts on those behind it in line, so no two can count on each other. Ties put the
+// first listed last, so the drowsy machines of an idle office can back each other without moving.
+pub fn Node.is_behind(self, neighbor: MachineId, place: Place) -> Bool {
+  @place > place or (@place == place and @id < neighbor)
+}
+
+// With no reserve, the line isn't needed, as accepting an offer withdraws the successor's own.
+fn Node.agree_to_stay_up(edit self, neighbor: MachineId, place: Place) -> List<Action> {
+  proved require @power is :awake
+
+  agreement: Action = :send(:machine(neighbor), :willing(place))
+  if not @policy.has_reserve() or @is_behind(neighbor, place) { return [agreement] }
+
+  // Its own backers may be ahead of its new place.
+  withdrawal = @withdraw_offer()
+  @backers.clear()
+  @place = if @id < neighbor { place } else { place + 1 }
+  withdrawal + [agreement]
+}
+
+fn Node.hear_backer(edit self, now: Duration, backer: MachineId) -> List<Action> {
+  proved require @power is :awake
+
+  if not @is_drowsy(now) or @handover is not none { return [] }
+
+  // A full set was spent on an earlier offer.
+  if @backers.size >= @policy.keep_awake { @backers.clear() }
+  @backers.add(backer)
+  if @backers.size < @policy.keep_awake { return [] }
+
+  @make_offer(now, @backers.keys().min() else panic("a backer was just added"))
 }
 
 // The offer may have been accepted, with only the answer lost, so everyone has to be told.
@@ -35,9 +76,7 @@ fn Node.withdraw_offer(edit self) -> List<Action> {
 }
 
 fn Node.make_offer(edit self, now: Duration, successor: MachineId) -> List<Action> {
-  proved require @power is :awake
-
-  if not @is_drowsy(now) or @handover is not none { return [] }
+  proved require @power is :awake and not @is_in_use
 
   @stamp += 1
   note = Frozen.of(Note { services: @services, left_at: now, wakes_at: @expected_use })

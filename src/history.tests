@@ -7,7 +7,8 @@ fn machine(id: MachineId) -> Node { Node.new(id, 4, [], Policy {}, seed: 1) }
 // Puts a machine to sleep at 1h, with machine 0 as its watcher. Returns it and its duty.
 fn History.put_to_sleep(edit self, id: MachineId, edit watcher: Node) -> (Node, Duty) {
   var sleeper = machine(id)
-  [:send(_, :offer(offer))] = sleeper.step(1h, :packet(0, :willing)) else panic("it made no offer")
+  [:send(_, :offer(offer))] =
+    sleeper.step(1h, :packet(0, :willing(0))) else panic("it made no offer")
   _ = watcher.step(1h, :packet(id, :offer(offer)))
   _ = sleeper.step(1h, :packet(0, :accepted(offer.stamp)))
   @observe(1h, watcher, [])

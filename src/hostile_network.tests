@@ -27,6 +27,7 @@ data Sleep { machine: MachineId, stamp: Int }
 
 type Office {
   nodes: List<Node>,
+  keep_awake: Int,
   now: Duration = 0s,
   sent: List<Packet> = [],
   wake_times: Map<(MachineId, Sleep), List<Duration>> = Map(),  // for each watcher
@@ -56,6 +57,11 @@ fn Office.step(edit self, id: MachineId, input: Input) {
 
   if not was_asleep and @nodes[id].power is :asleep { @sleep_count += 1 }
   @check_every_sleeper_is_watched()
+
+  // The reserve is never short by more than the machines that are down.
+  if @keep_awake > 1 {
+    expect @nodes.count(each => each.power is :awake | :crashed) >= min(@keep_awake, @nodes.size)
+  }
 }
 
 fn Office.check_wake_attempts(edit self, watcher: MachineId, sleepers: [Sleep], action: Action) {
@@ -95,10 +101,12 @@ fn Office.deliver_one(edit self, edit rng: random.Rng) {
   @step(packet.receiver, :packet(packet.sender, packet.message))
 }
 
-fn play(seed: Int, machine_count: Size, has_crashes: Bool) -> Office {
+fn play(seed: Int, machine_count: Size, has_crashes: Bool, keep_awake: Int = 1) -> Office {
+  rules = Policy { ..brisk, keep_awake }
   var rng = random.new(seed)
   var office = Office {
-    nodes: List.filled_by(machine_count, id => Node.new(id, machine_count, ["ssh"], brisk, seed)),
+    nodes: List.filled_by(machine_count, id => Node.new(id, machine_count, ["ssh"], rules, seed)),
+    keep_awake,
   }
 
   for _ in 0..1500 {
@@ -132,6 +140,22 @@ test "these runs do reach sleeps and verdicts" {
   offices = List.filled_by(50, seed => play(seed, 4, false))
   expect offices.sum(office => office.sleep_count) > 200
   expect offices.sum(office => office.gone_count) > 20
+}
+
+type ReserveSize = Int where 2 <= it <= 3
+
+test "the same holds with a reserve, which stays awake" (
+  seed: Int,
+  machine_count: MachineCount,
+  has_crashes: Bool,
+  keep_awake: ReserveSize,
+) {
+  _ = play(seed, machine_count, has_crashes, keep_awake)
+}
+
+test "runs with a reserve do reach sleeps" {
+  offices = List.filled_by(200, seed => play(seed, 3, false, keep_awake: 2))
+  expect offices.sum(office => office.sleep_count) > 100
 }
 
 // From here on nothing is lost or late. Each second, the machines do their tasks, and every new

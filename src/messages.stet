@@ -35,11 +35,14 @@ pub fn Absence.casts_doubt_on(self, duty: Duty) -> Bool {
 // A drowsy machine's sleepers, with the machine itself among them, and the absences it knows of.
 pub data Offer { stamp: Stamp, duties: List<Duty>, absences: List<Absence> = [] }
 
+// A machine's place in the line to sleep. One that agrees to stay up for another gets behind it.
+pub type Place = Int
+
 pub type Message =
   | awake(Stamp)
   | watching(List<Duty>)
-  | seeking  // I want to sleep. Who can take over?
-  | willing
+  | seeking(Place)  // I want to sleep. Who will stay up?
+  | willing(Place)  // I will, as long as you're at that place.
   | offer(Offer)
   | accepted(Stamp)
   | goodnight(Stamp, Frozen<Note>)

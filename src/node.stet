@@ -4,7 +4,7 @@ part handover, pairs, probing, waking
 
 import random
 import ./directory { Directory, Entry, Presumed, describes, entry_for, tells }
-import ./messages { Absence, Action, Duty, MachineId, Message, Note, Offer, Request, Stamp }
+import ./messages { Absence, Action, Duty, MachineId, Message, Note, Offer, Place, Request, Stamp }
 import ./policy { Policy }
 import ./series { Series }
 import ./watchlist { Watchlist, outranks }
@@ -34,7 +34,9 @@ pub type Node {
   pub readonly directory: Directory,
   pub readonly watchlist: Watchlist,
   pub readonly handover: Handover? = none,
-  probes: Map<MachineId, Series> = Map(),  // those that have had no answer yet
+  pub readonly place: Place = 0,
+  pub readonly backers: Set<MachineId> = Set(),  // those that have agreed to stay up for it
+  probes: Map<MachineId, Series> = Map(),        // those that have had no answer yet
   rng: random.Rng,
   drowsy_at: Duration,
   next_seek: Duration = 0s,
@@ -145,10 +147,17 @@ pub fn Node.step(edit self, now: Duration, input: Input) -> List<Action> {
     every _, watch in @watchlist.watches { watch.series.sent == 0 }
   }
 
-  // Once it's drowsy, it makes an offer to the first neighbor that's willing.
-  claim if input is :packet(neighbor, :willing) and old @power is :awake and old @handover is none {
+  // Once it's drowsy, it makes an offer as soon as enough neighbors are willing.
+  claim if input is :packet(neighbor, :willing(place))
+      and place == @place
+      and old @power is :awake
+      and old @handover is none {
     if not @is_in_use and now >= @drowsy_at and not (old self).has_series_to_finish() {
-      @handover is some(open) and result == [:send(:machine(neighbor), :offer(open.offer))]
+      @backers.has(neighbor)
+        and if @backers.size >= @policy.keep_awake {
+          @handover is some(open)
+            and result == [:send(:machine(open.successor), :offer(open.offer))]
+        }
     }
   }
 
@@ -181,7 +190,7 @@ pub fn Node.step(edit self, now: Duration, input: Input) -> List<Action> {
     stays_up =
       @is_in_use or now < old @drowsy_at or (old self).has_series_to_finish() or @id < neighbor
     match message {
-      :seeking => result.has(:send(:machine(neighbor), :willing)) == stays_up
+      :seeking(place) => result.has(:send(:machine(neighbor), :willing(place))) == stays_up
       :offer(offer) => if stays_up and offer.stamp >= (old @directory).entries[neighbor].stamp {
         result.has(:send(:machine(neighbor), :accepted(offer.stamp)))
       } else {
@@ -418,8 +427,8 @@ fn Node.receive(edit self, now: Duration, sender: MachineId, message: Message) -
     :awake(stamp) => @learn(sender, stamp, :awake)
     :goodnight(stamp, note) => @learn(sender, stamp, :asleep(note))
     :watching(duties) => return @hear_watcher(sender, duties)
-    :seeking => if @would_relieve(sender, now) { return [:send(:machine(sender), :willing)] }
-    :willing => return @make_offer(now, sender)
+    :seeking(place) => if @would_relieve(sender, now) { return @agree_to_stay_up(sender, place) }
+    :willing(place) => if place == @place { return @hear_backer(now, sender) }
     :offer(offer) => return @consider_offer(now, sender, offer)
     :accepted(stamp) => return @sleep_if_relieved(sender, stamp)
     :wake(_) => {
@@ -452,7 +461,7 @@ fn Node.next_task(self) -> Alarm? {
 
   var next = Alarm { at: @next_hello, task: :hello }
   next = sooner(next, Alarm { at: @next_probe_round, task: :probe_round })
-  if not @is_in_use and not @has_series_to_finish() {
+  if not @is_in_use and not @has_series_to_finish() and not @is_always_needed() {
     next = sooner(next, Alarm { at: max(@drowsy_at, @next_seek), task: :seek })
   }
 
@@ -556,7 +565,8 @@ pub spec fn Node.may_say(self, message: Message, before: Node) -> Bool {
         }
     }
     :gone(machine, _) => not @watchlist.watches.has(machine)
-    :seeking | :willing | :accepted(_) | :wake(_) | :missing(_) | :probe(_) => @power is :awake
+    :seeking(_) | :willing(_) | :accepted(_) | :wake(_) | :missing(_) | :probe(_) =>
+      @power is :awake
   }
 }
 

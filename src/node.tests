@@ -28,7 +28,7 @@ fn Node.run_due_tasks(edit self, now: Duration) -> List<Action> {
 }
 
 fn Node.offer_to(edit self, successor: MachineId, now: Duration) -> List<Action> {
-  @step(now, :packet(successor, :willing))
+  @step(now, :packet(successor, :willing(@place)))
 }
 
 fn Node.sleepers(self) -> List<MachineId> { @watchlist.watches.keys().sorted() }
@@ -411,7 +411,7 @@ test "the seed chooses whom a machine probes" {
 
 test "a drowsy machine that gets no answer asks again every 15 seconds" {
   var ann = machine(0)
-  expect ann.run_alone(0s, 11m).count(action => action == :send(:everyone, :seeking)) == 5
+  expect ann.run_alone(0s, 11m).count(action => action == :send(:everyone, :seeking(0))) == 5
 }
 
 test "a steady run of unanswered probes doesn't keep a machine up" {
@@ -422,4 +422,37 @@ test "a steady run of unanswered probes doesn't keep a machine up" {
   _ = ann.run_alone(10m, 10m + 24s)
   expect not ann.probes.is_empty()
   expect ann.offer_to(1, 10m + 24s) is [:send(_, :offer(_))]
+}
+
+fn one_of_five(id: MachineId, keep_awake: Int = 2) -> Node {
+  Node.new(id, 5, [], Policy { keep_awake }, seed: 1)
+}
+
+test "an offer waits for enough different backers, and goes to the first listed of them" {
+  var ann = one_of_five(0, keep_awake: 3)
+  for backer in [4, 2, 4] { expect ann.offer_to(backer, 1h) == [] }
+  expect ann.offer_to(3, 1h) is [:send(:machine(2), :offer(_))]
+}
+
+test "a machine that asks again counts its backers afresh" {
+  var ann = one_of_five(0)
+  _ = ann.offer_to(1, 1h)
+  expect ann.run_due_tasks(1h).has(:send(:everyone, :seeking(0)))
+  expect ann.offer_to(2, 1h) == []
+}
+
+test "two machines that have counted on each other don't both sleep" {
+  var ann = one_of_five(0), bob = one_of_five(1), cy = one_of_five(2)
+
+  // cy agrees before it's drowsy, and bob's acceptance is late.
+  from_cy = cy.step(5m, :packet(1, :seeking(bob.place)))
+  _ = bob.hear(1h, 2, from_cy)
+  accepted = ann.hear(1h, 1, bob.offer_to(0, 1h))
+  _ = cy.hear(1h, 1, bob.step(1h, :packet(2, :seeking(cy.place))))
+  _ = cy.hear(1h, 0, ann.hear(1h, 2, cy.offer_to(0, 1h)))
+  _ = bob.hear(1h, 0, accepted)
+  expect cy.power == :asleep and bob.power == :awake
+
+  _ = bob.hear(1h, 2, from_cy)
+  expect bob.offer_to(0, 1h) == []
 }

@@ -34,10 +34,11 @@ pub fn two_watchers_agree(
   first.watchlist.watches.has(sleeper) != second.watchlist.watches.has(sleeper)
 }
 
-// Two drowsy machines offer their sleepers to each other at once. If every packet arrives, one of
-// them falls asleep and the other stays up.
+// Two drowsy machines with no reserve to keep offer their sleepers to each other at once. If every
+// packet arrives, one of them falls asleep and the other stays up.
 pub fn two_drowsy_machines_agree(take first: Node, take second: Node, now: Duration) -> Bool {
   require first.id != second.id
+  require first.policy.keep_awake == 1, second.policy.keep_awake == 1
   require first.power is :awake, first.is_drowsy(now), first.handover is none
   require second.power is :awake, second.is_drowsy(now), second.handover is none
 
@@ -46,8 +47,10 @@ pub fn two_drowsy_machines_agree(take first: Node, take second: Node, now: Durat
   require not second.directory.is_stale(first.id, first.stamp)
   claim result
 
-  [:send(_, :offer(from_first))] = first.step(now, :packet(second.id, :willing)) else return false
-  [:send(_, :offer(from_second))] = second.step(now, :packet(first.id, :willing)) else return false
+  [:send(_, :offer(from_first))] =
+    first.step(now, :packet(second.id, :willing(first.place))) else return false
+  [:send(_, :offer(from_second))] =
+    second.step(now, :packet(first.id, :willing(second.place))) else return false
   to_first = second.step(now, :packet(first.id, :offer(from_first)))
   to_second = first.step(now, :packet(second.id, :offer(from_second)))
 

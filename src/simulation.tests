@@ -445,3 +445,17 @@ test "a verdict is listed once, and doesn't hide or wake a machine that has come
     }
   }
 }
+
+test "an idle office soon settles at its reserve, which is the machines listed first" {
+  count = each(2, 3, 12, 60)
+  keep_awake = each(2, 3, 7)
+  machines = List.filled_by(count, id => "machine pc{id}").join("\n")
+  outcome = play([machines, "set keep_awake {keep_awake}", "run 13m", "seed {each(1..=3)}"])
+  for each in outcome.nodes { expect (each.power is :awake) == (each.id < keep_awake) }
+}
+
+test "loss only delays that" {
+  machines = List.filled_by(12, id => "machine pc{id}").join("\n")
+  outcome = play([machines, "set keep_awake 3", "run 1h", "loss 20%", "seed {each(1..=5)}"])
+  expect outcome.powers().count(power => power is :awake) == 3
+}
