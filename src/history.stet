@@ -2,6 +2,7 @@
 // so it doesn't depend on what the machines believe.
 import ./messages { Action, MachineId, Stamp, WakeReason }
 import ./node { Node, Power }
+import ./shortages { Shortages }
 
 // Why a sleeper's last watcher stopped.
 pub table Lapse | label: Str {
@@ -43,10 +44,14 @@ pub type History {
   pub readonly records: List<Record>,
   pub readonly gaps: List<Gap> = [],
   pub readonly verdicts: List<Verdict> = [],
+  pub readonly shortages: Shortages,
 }
 
-pub fn History.new(machine_count: Size) -> History {
-  History { records: List.filled(machine_count, Record {}) }
+pub fn History.new(machine_count: Size, keep_awake: Int = 1) -> History {
+  History {
+    records: List.filled(machine_count, Record {}),
+    shortages: Shortages.new(machine_count, keep_awake),
+  }
 }
 
 fn Record.count_until(edit self, now: Duration) {
@@ -59,6 +64,7 @@ fn Record.count_until(edit self, now: Duration) {
 pub fn History.observe(edit self, now: Duration, seen: Node, actions: [Action]) {
   edit record = @records[seen.id]
   record.count_until(now)
+  if record.power != seen.power { @shortages.record(now, seen.id, seen.power) }
   record.power = seen.power
   record.is_in_use = seen.is_in_use
   @update_gap(now, seen.id)
@@ -141,4 +147,5 @@ pub fn History.finish(edit self, end: Duration) {
   }
 
   @gaps.sort_by(gap => (gap.start, gap.machine))
+  @shortages.judge_until(end)
 }

@@ -12,15 +12,9 @@ type Report { plan: read Scenario, outcome: read Outcome }
 
 pub fn write(plan: Scenario, outcome: Outcome) -> Text uses nothing {
   report = Report { plan, outcome }
-  sections = [
-    report.heading(),
-    report.machines(),
-    report.totals(),
-    report.gaps(),
-    report.verdicts(),
-    report.requests(),
-  ]
-
+  var sections: List<Text> = [report.heading(), report.machines(), report.totals(), report.gaps()]
+  if plan.policy.has_reserve() { sections.push(report.shortages()) }
+  sections += [report.verdicts(), report.requests()]
   sections.join("\n")
 }
 
@@ -129,6 +123,19 @@ fn Report.recovery(self, gap: Gap) -> Text {
     :went_down => "it went down"
     :run_ended => "the run ended"
   }
+}
+
+fn Report.shortages(self) -> Text {
+  section("Short of the reserve", @outcome.history.shortages.stretches.map(stretch => [
+    format_time(stretch.start),
+    "for {format_length(stretch.end - stretch.start)}",
+    "after {@name(stretch.crashed)} crashed",
+    match stretch.relief {
+      :woke(machine) => "until {@name(machine)} woke"
+      :restarted(machine) => "until {@name(machine)} restarted"
+      :run_ended => "until the run ended"
+    },
+  ]))
 }
 
 fn Report.verdicts(self) -> Text {

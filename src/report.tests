@@ -347,3 +347,117 @@ test "a sleeper that's adopted after its watcher's crash isn't woken" {
 
     """
 }
+
+test "a machine that's woken for a request relieves the last of the reserve" {
+  text = """
+    delay 1ms
+    set keep_awake 2
+    machine ann
+    machine bob
+    machine cy ssh
+    request cy ssh day 1 01:00
+    run 3h
+    """
+
+  expect report_of(text) == """
+    3 machines at day 1 03:00:00, with 0% loss and seed 1, keeping 2 awake
+
+    Machine  Really  Presumed  Watcher  Idle hours  Hours slept  Needless wakings
+    ann      awake   awake     -               3.0          0.0                 0
+    bob      asleep  asleep    ann             3.0          2.0                 0
+    cy       awake   awake     -               3.0          0.8                 0
+
+    Sleep gained: 2.8 of 9.0 idle hours (31%)
+    Needless wakings: none
+
+    Unwatched periods: none
+
+    Short of the reserve: none
+
+    Marked gone: none
+
+    Requests: 1
+      day 1 01:00:00  cy  ssh  served in 6.0s, after ann answered for it
+
+    """
+}
+
+test "the reserve sleeps as others are used, and the first listed of those takes the sleepers" {
+  text = """
+    delay 1ms
+    set keep_awake 3
+    machine ann
+    machine bob ssh
+    machine cy ssh
+    machine dee
+    machine eve
+    machine fay
+    machine gus
+    use dee day 1 01:00-09:00
+    use eve day 1 02:00-09:00
+    use fay day 1 02:48-09:00
+    run 4h
+    """
+
+  expect report_of(text) == """
+    7 machines at day 1 04:00:00, with 0% loss and seed 1, keeping 3 awake
+
+    Machine  Really  Presumed  Watcher  Idle hours  Hours slept  Needless wakings
+    ann      asleep  asleep    dee             4.0          1.2                 0
+    bob      asleep  asleep    dee             4.0          2.0                 0
+    cy       asleep  asleep    dee             4.0          3.0                 0
+    dee      awake   awake     -               1.0          0.8                 0
+    eve      awake   awake     -               2.0          1.8                 0
+    fay      awake   awake     -               2.8          2.6                 0
+    gus      asleep  asleep    dee             4.0          3.8                 0
+
+    Sleep gained: 15.3 of 21.8 idle hours (70%)
+    Needless wakings: none
+
+    Unwatched periods: none
+
+    Short of the reserve: none
+
+    Marked gone: none
+
+    Requests: none
+
+    """
+}
+
+test "an office that's smaller than its reserve never sleeps, and is short when one is down" {
+  text = """
+    delay 1ms
+    set probe_every 20ms
+    set keep_awake 3
+    machine ann
+    machine bob
+    down bob day 1 01:00 for 30m
+    down ann day 1 02:30
+    run 3h
+    """
+
+  expect report_of(text) == """
+    2 machines at day 1 03:00:00, with 0% loss and seed 1, keeping 3 awake
+
+    Machine  Really  Presumed  Watcher  Idle hours  Hours slept  Needless wakings
+    ann      down    gone      -               2.5          0.0                 0
+    bob      awake   awake     -               2.5          0.0                 0
+
+    Sleep gained: 0.0 of 5.0 idle hours (0%)
+    Needless wakings: none
+
+    Unwatched periods: none
+
+    Short of the reserve: 2
+      day 1 01:00:00  for 0:30:00  after bob crashed  until bob restarted
+      day 1 02:30:00  for 0:30:00  after ann crashed  until the run ended
+
+    Marked gone: 2
+      day 1 01:00:59  bob  by ann  rightly
+      day 1 02:30:59  ann  by bob  rightly
+
+    Requests: none
+
+    """
+}

@@ -60,7 +60,7 @@ fn Simulation.new(plan: Scenario) -> Simulation {
     office: Office.new(plan.machines.map(machine => machine.services), plan.policy, plan.seed),
     alarms: List.filled(count, none),
     clients: plan.demands.map(demand => Client.new(demand.at)),
-    history: History.new(count),
+    history: History.new(count, plan.policy.keep_awake),
   }
 }
 
