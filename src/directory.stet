@@ -104,7 +104,8 @@ pub spec fn tells(sender: MachineId, message: Message, machine: Int, entry: Entr
     :gone(subject, stamp) => machine == subject and entry == Entry { stamp, state: :gone }
     :watching(duties) => describes(duties, machine, entry)
     :offer(offer) => describes(offer.duties, machine, entry)
-    :seeking(_) | :willing(_) | :accepted(_) | :wake(_) | :missing(_) | :probe(_) => false
+    :seeking(_) | :willing(_) | :accepted(_) | :wake(_) | :missing(_) | :probe(_) | :roll_call =>
+      false
   }
 }
 

@@ -50,6 +50,7 @@ pub type Message =
   | gone(MachineId, Stamp)
   | missing(List<Absence>)  // These sleepers of yours were marked gone after they left their notes.
   | probe(MachineId)        // Is anyone answering for this machine?
+  | roll_call               // I count too few for the reserve. Who is awake?
 
 // A watcher takes over its sleeper's address, so a packet to `address` reaches both of them.
 pub type Destination = everyone | machine(MachineId) | address(MachineId)

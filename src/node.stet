@@ -1,9 +1,10 @@
 // The rules that each machine follows. A node uses no clock and no network: `step` takes the time
 // and one input, and returns what to send.
-part handover, pairs, probing, waking
+part handover, pairs, probing, reserve, waking
 
 import random
 import ./directory { Directory, Entry, Presumed, describes, entry_for, tells }
+import ./headcount { Headcount }
 import ./messages { Absence, Action, Duty, MachineId, Message, Note, Offer, Place, Request, Stamp }
 import ./policy { Policy }
 import ./series { Series }
@@ -36,7 +37,8 @@ pub type Node {
   pub readonly handover: Handover? = none,
   pub readonly place: Place = 0,
   pub readonly backers: Set<MachineId> = Set(),  // those that have agreed to stay up for it
-  probes: Map<MachineId, Series> = Map(),        // those that have had no answer yet
+  probes: Map<MachineId, Series> = Map(),  // those that have had no answer yet
+  headcount: Headcount?,  // none if there's no reserve, or no machine to spare for it
   rng: random.Rng,
   drowsy_at: Duration,
   next_seek: Duration = 0s,
@@ -83,6 +85,11 @@ pub fn Node.new(
     services,
     directory: Directory.new(machine_count),
     watchlist: Watchlist.new(),
+    headcount: if policy.has_reserve() and machine_count > policy.keep_awake {
+      Headcount.new(id, machine_count, policy.keep_awake)
+    } else {
+      none
+    },
     rng: random.stream(seed, id),
     drowsy_at: policy.idle_after,
     next_probe_round: policy.probe_every,
@@ -438,12 +445,13 @@ fn Node.receive(edit self, now: Duration, sender: MachineId, message: Message) -
     :gone(machine, stamp) => @hear_gone(now, machine, stamp)
     :missing(absences) => @note_absences(absences)
     :probe(machine) => return @answer_probe(sender, machine)
+    :roll_call => return @answer_roll_call(sender)
   }
 
   []
 }
 
-type Task = resume | hello | seek | wake(MachineId) | probe_round | probe(MachineId)
+type Task = resume | hello | seek | wake(MachineId) | probe_round | probe(MachineId) | reserve
 data Alarm { at: Duration, task: Task }
 
 fn sooner(first: Alarm, second: Alarm) -> Alarm {
@@ -464,6 +472,8 @@ fn Node.next_task(self) -> Alarm? {
   if not @is_in_use and not @has_series_to_finish() and not @is_always_needed() {
     next = sooner(next, Alarm { at: max(@drowsy_at, @next_seek), task: :seek })
   }
+
+  if @headcount?.due() is some(at) { next = sooner(next, Alarm { at, task: :reserve }) }
 
   for machine, watch in @watchlist.watches {
     next = sooner(next, Alarm { at: watch.series.due, task: :wake(machine) })
@@ -504,9 +514,11 @@ fn Node.tick(edit self, now: Duration) -> List<Action> {
     :wake(machine) => @try_waking(now, machine)
     :probe_round => {
       @start_probe_round(now)
+      @probe_reserve(now)
       []
     }
     :probe(machine) => @try_probing(now, machine)
+    :reserve => @tend_reserve(now)
   }
 }
 
@@ -518,6 +530,7 @@ fn Node.shut_down(edit self, power: Power) {
   @handover = none
   @watchlist = Watchlist.new()
   @probes.clear()
+  if edit @headcount is some(count) { count.forget() }
   @power = power
 }
 
@@ -565,7 +578,7 @@ pub spec fn Node.may_say(self, message: Message, before: Node) -> Bool {
         }
     }
     :gone(machine, _) => not @watchlist.watches.has(machine)
-    :seeking(_) | :willing(_) | :accepted(_) | :wake(_) | :missing(_) | :probe(_) =>
+    :seeking(_) | :willing(_) | :accepted(_) | :wake(_) | :missing(_) | :probe(_) | :roll_call =>
       @power is :awake
   }
 }
@@ -582,6 +595,13 @@ fn Node.learn(edit self, machine: MachineId, stamp: Stamp, state: Presumed) {
   if machine == @id { return }
   @directory.record(machine, stamp, state)
   @watchlist.release_before(machine, stamp)
+  if edit @headcount is some(count) {
+    count.hear(machine, Entry { stamp, state }, @directory.entries[machine])
+
+    // One that counts has to answer for itself, or a watcher with an old note could hide its crash.
+    if count.counts(machine) and state is not :awake { return }
+  }
+
   @probes.swap_remove(machine)
 }
 

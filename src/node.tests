@@ -456,3 +456,45 @@ test "two machines that have counted on each other don't both sleep" {
   _ = bob.hear(1h, 2, from_cy)
   expect bob.offer_to(0, 1h) == []
 }
+
+fn roll_calls(actions: [Action]) -> Int {
+  actions.count(action => action == :send(:everyone, :roll_call))
+}
+
+test "a machine that has come up calls the roll until enough answer, or a full series has failed" {
+  var ann = one_of_five(0), bob = one_of_five(1)
+  _ = ann.step(1h, :crash)
+  _ = ann.step(2h, :restart)
+  sent = ann.run_due_tasks(2h)
+  expect roll_calls(sent) == 1
+
+  if each(true, false) {
+    _ = ann.hear(2h, 1, bob.hear(2h, 0, sent))
+    expect roll_calls(ann.run_alone(2h, 2h + 30s)) == 0 and ann.headcount?.finding == :whole
+  } else {
+    expect roll_calls(ann.run_alone(2h, 2h + 30s)) == 7 and ann.headcount?.finding == :short
+  }
+}
+
+test "a watcher with an old note doesn't hide the crash of a machine that's relied on" {
+  var ann = Node.new(0, 1000, [], Policy { keep_awake: 2 }, seed: 1)
+  _ = ann.step(0s, :packet(1, :awake(5)))
+  note = Frozen.of(Note { services: [], left_at: 0s, wakes_at: none })
+  for second in 60..=84 {
+    expect ann.headcount?.counts(1) == true
+    _ = ann.run_due_tasks(1s * second)
+    _ = ann.step(1s * second, :packet(2, :watching([Duty { machine: 1, stamp: 3, note }])))
+  }
+
+  expect ann.headcount?.counts(1) == false and ann.probes.has(2)
+}
+
+test "a machine stops counting when another finds it silent, under any stamp" {
+  var ann = one_of_five(0)
+  _ = ann.step(0s, :packet(1, :awake(5)))
+  _ = ann.step(1s, :packet(2, :watching([Duty { machine: 1, stamp: each(4, 5, 6), note: none }])))
+  expect ann.headcount?.counts(1) == false
+
+  _ = ann.step(2s, :packet(1, :awake(7)))
+  expect ann.headcount?.counts(1) == true
+}

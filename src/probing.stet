@@ -36,7 +36,12 @@ fn Node.try_probing(edit self, now: Duration, target: MachineId) -> List<Action>
     :send => [:send(:address(target), :probe(target))]
     :failed => {
       @probes.swap_remove(target)
-      @handle_silence(target)
+      was_counted = @headcount is some(count) and count.counts(target)
+      actions = @handle_silence(target)
+
+      // The one that's relied on in its place may have crashed too.
+      if was_counted { @probe_reserve(now) }
+      actions
     }
   }
 }

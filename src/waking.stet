@@ -30,6 +30,7 @@ fn Node.try_waking(edit self, now: Duration, machine: MachineId) -> List<Action>
     :failed => {
       @directory.record(machine, stamp, :gone)
       @directory.record_absence(Absence { machine, marked_at: now })
+      if edit @headcount is some(count) { count.set(machine, :silent) }
       [:send(:everyone, :gone(machine, stamp))]
     }
   }
@@ -76,4 +77,7 @@ fn Node.watch_over(edit self, duty: Duty) {
 
   @watchlist.take_on(duty, @policy)
   if @directory.doubt(duty) is some(absence) { @watchlist.heed(absence) }
+  if edit @headcount is some(count) {
+    count.set(duty.machine, if duty.note is none { :silent } else { :absent })
+  }
 }

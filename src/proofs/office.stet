@@ -57,7 +57,7 @@ spec fn is_sound(nodes: [Node], past: Past, sender: MachineId, action: Action) -
           every duty in open.offer.duties { is_kept(nodes, past, duty, nobody) }
         }
     }
-    :seeking(_) | :willing(_) | :wake(_) | :missing(_) | :probe(_) => true
+    :seeking(_) | :willing(_) | :wake(_) | :missing(_) | :probe(_) | :roll_call => true
   }
 }
 

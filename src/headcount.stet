@@ -1,0 +1,100 @@
+// Whom one machine counts toward the reserve. The directory won't do for that, since it's out of
+// date after a sleep, and ignores word of a silence that comes under an old stamp.
+import ./directory { Entry }
+import ./messages { MachineId }
+import ./policy { Policy }
+import ./series { Series }
+
+pub type Standing =
+  | present
+  | absent  // asleep, or not heard from since the owner came up
+  | silent  // a full series of probes or wake attempts went unanswered
+
+// A count may be low just because news was missed, so a series of roll calls comes before any
+// waking. That's skipped when a machine that was counted falls silent.
+pub type Finding = whole | in_doubt(roll_calls: Series) | short
+
+pub type Headcount {
+  owner: MachineId,
+  pub readonly reserve: Int,
+  pub readonly standings: List<Standing>,
+  present_count: Int,
+  pub readonly finding: Finding = :whole,
+}
+
+pub fn Headcount.new(owner: MachineId, machine_count: Size, keep_awake: Int) -> Headcount {
+  Headcount {
+    owner,
+    reserve: min(keep_awake, machine_count),
+    standings: List.filled(machine_count, Standing.present),
+    present_count: machine_count,
+  }
+}
+
+pub fn Headcount.counts(self, machine: MachineId) -> Bool { @standings[machine] is :present }
+
+// Returns just enough of the others to make up the reserve. They're the next after the owner, round
+// the office, so that no machine is probed by everyone.
+pub fn Headcount.relied_on(self) -> List<MachineId> {
+  var others = List<MachineId>()
+  for offset in 1..@standings.size {
+    if others.size + 1 >= @reserve { break }
+    machine = (@owner + offset) % @standings.size
+    if @counts(machine) { others.push(machine) }
+  }
+
+  others
+}
+
+// The owner has slept or crashed, so it has to count afresh when it comes up.
+pub fn Headcount.forget(edit self) {
+  for machine in 0..@standings.size {
+    if machine != @owner { @set(machine, :absent) }
+  }
+
+  if @finding is not :whole { @finding = :in_doubt(Series.starting_at(0s)) }
+}
+
+// Takes in news of a machine. `known` is its entry in a directory that has had the same news.
+pub fn Headcount.hear(edit self, machine: MachineId, news: Entry, known: Entry) {
+  standing: Standing = match (known.state, news.state) {
+    (:asleep(some(_)), _) => :absent
+    (:awake, :awake) if news.stamp == known.stamp => :present
+    (:awake, :awake | :asleep(some(_))) => return
+
+    // A machine answers each prober under a new stamp, so its finder seldom has the latest.
+    (:awake, :asleep(none) | :gone) | (:asleep(none) | :gone, _) => :silent
+  }
+
+  @set(machine, standing)
+}
+
+pub fn Headcount.set(edit self, machine: MachineId, standing: Standing) {
+  before = replace(edit @standings[machine], standing)
+  if before == standing { return }
+
+  @present_count += Int(standing is :present) - Int(before is :present)
+  if @present_count >= @reserve {
+    @finding = :whole
+  } else if before is :present and standing is :silent {
+    @finding = :short
+  } else if @finding is :whole {
+    @finding = :in_doubt(Series.starting_at(0s))
+  }
+}
+
+// Returns when `advance` is next due.
+pub fn Headcount.due(self) -> Duration? {
+  if @finding is :in_doubt(roll_calls) { roll_calls.due } else { none }
+}
+
+// Says whether to call the roll now. If a full series has found too few, the reserve is short.
+pub fn Headcount.advance(edit self, now: Duration, policy: Policy) -> Bool {
+  if edit @finding is :in_doubt(roll_calls) {
+    progress = roll_calls.advance(now, policy.probe_attempts, policy.reply_wait)
+    if progress == :failed { @finding = :short }
+    return progress == :send
+  }
+
+  false
+}
