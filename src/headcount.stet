@@ -20,6 +20,7 @@ pub type Headcount {
   pub readonly standings: List<Standing>,
   present_count: Int,
   pub readonly finding: Finding = :whole,
+  pub readonly needs_review: Bool = false,  // there may be something new to do for an empty place
 }
 
 pub fn Headcount.new(owner: MachineId, machine_count: Size, keep_awake: Int) -> Headcount {
@@ -30,6 +31,8 @@ pub fn Headcount.new(owner: MachineId, machine_count: Size, keep_awake: Int) -> 
     present_count: machine_count,
   }
 }
+
+pub fn Headcount.empty_places(self) -> Int { max(@reserve - @present_count, 0) }
 
 pub fn Headcount.counts(self, machine: MachineId) -> Bool { @standings[machine] is :present }
 
@@ -44,6 +47,12 @@ pub fn Headcount.relied_on(self) -> List<MachineId> {
   }
 
   others
+}
+
+pub fn Headcount.uncounted(self) -> List<MachineId> {
+  List
+    .filled_by(@standings.size, machine => MachineId(machine))
+    .filter(machine => not @counts(machine))
 }
 
 // The owner has slept or crashed, so it has to count afresh when it comes up.
@@ -81,15 +90,21 @@ pub fn Headcount.set(edit self, machine: MachineId, standing: Standing) {
   } else if @finding is :whole {
     @finding = :in_doubt(Series.starting_at(0s))
   }
+
+  if standing is not :present { @ask_for_review() }
 }
+
+pub fn Headcount.ask_for_review(edit self) { @needs_review = @finding is not :whole }
 
 // Returns when `advance` is next due.
 pub fn Headcount.due(self) -> Duration? {
+  if @needs_review { return 0s }
   if @finding is :in_doubt(roll_calls) { roll_calls.due } else { none }
 }
 
 // Says whether to call the roll now. If a full series has found too few, the reserve is short.
 pub fn Headcount.advance(edit self, now: Duration, policy: Policy) -> Bool {
+  @needs_review = false
   if edit @finding is :in_doubt(roll_calls) {
     progress = roll_calls.advance(now, policy.probe_attempts, policy.reply_wait)
     if progress == :failed { @finding = :short }

@@ -22,6 +22,7 @@ pub table WakeReason | label: Str {
   overdue            | "overdue"
   silent             | "fell silent"
   second_chance      | "thought gone"
+  reserve            | "reserve"
 }
 
 // That a machine was marked gone, and when. It may have come back since, so this is only ever a

@@ -4,7 +4,7 @@ part handover, pairs, probing, reserve, waking
 
 import random
 import ./directory { Directory, Entry, Presumed, describes, entry_for, tells }
-import ./headcount { Headcount }
+import ./headcount { Headcount, Standing }
 import ./messages { Absence, Action, Duty, MachineId, Message, Note, Offer, Place, Request, Stamp }
 import ./policy { Policy }
 import ./series { Series }
@@ -515,6 +515,7 @@ fn Node.tick(edit self, now: Duration) -> List<Action> {
     :probe_round => {
       @start_probe_round(now)
       @probe_reserve(now)
+      @review_empty_places(now)
       []
     }
     :probe(machine) => @try_probing(now, machine)

@@ -461,3 +461,133 @@ test "an office that's smaller than its reserve never sleeps, and is short when 
 
     """
 }
+
+test "a sleeper whose watcher crashed is adopted, and then woken for the reserve" {
+  text = """
+    delay 1ms
+    set probe_every 20ms
+    set keep_awake 2
+    machine ann
+    machine bob ssh
+    machine cy ssh
+    machine dee
+    use dee day 1 00:30-00:36
+    down ann day 1 01:00
+    request cy ssh day 1 01:30
+    run 2h16m
+    """
+
+  expect report_of(text) == """
+    4 machines at day 1 02:16:00, with 0% loss and seed 1, keeping 2 awake
+
+    Machine  Really  Presumed  Watcher  Idle hours  Hours slept  Needless wakings
+    ann      down    gone      -               1.0          0.0                 0
+    bob      awake   awake     -               2.3          0.5                 1
+    cy       awake   awake     -               2.3          1.3                 0
+    dee      asleep  asleep    bob             2.2          1.1                 0
+
+    Sleep gained: 2.9 of 7.7 idle hours (38%)
+    Needless wakings: 1 (reserve 1)
+
+    Unwatched periods: 2
+      day 1 01:00:00  bob  for 0:00:24  after ann crashed  until dee adopted it
+      day 1 01:00:00  cy   for 0:00:24  after ann crashed  until dee adopted it
+
+    Short of the reserve: 1
+      day 1 01:00:00  for 0:00:29  after ann crashed  until bob woke
+
+    Marked gone: 1
+      day 1 01:00:59  ann  by dee  rightly
+
+    Requests: 1
+      day 1 01:30:00  cy  ssh  served in 6.0s, after dee answered for it
+
+    """
+}
+
+test "the next sleeper is tried only when the first is marked gone, at its own pace" {
+  text = """
+    delay 1ms
+    set probe_every 20ms
+    set keep_awake 2
+    machine ann
+    machine bob ssh
+    machine cy ssh
+    machine dee
+    machine eve
+    use dee day 1 00:30-09:00
+    down bob day 1 00:48
+    down dee day 1 01:00
+    request bob ssh day 1 01:00:10
+    run 2h30m
+    """
+
+  expect report_of(text) == """
+    5 machines at day 1 02:30:00, with 0% loss and seed 1, keeping 2 awake
+
+    Machine  Really  Presumed  Watcher  Idle hours  Hours slept  Needless wakings
+    ann      awake   awake     -               2.5          0.0                 0
+    bob      down    gone      -               0.8          0.3                 0
+    cy       awake   awake     -               2.5          0.8                 1
+    dee      down    gone      -               0.5          0.3                 0
+    eve      asleep  asleep    ann             2.5          2.3                 0
+
+    Sleep gained: 3.8 of 8.8 idle hours (43%)
+    Needless wakings: 1 (reserve 1)
+
+    Unwatched periods: none
+
+    Short of the reserve: 1
+      day 1 01:00:00  for 0:00:50  after dee crashed  until cy woke
+
+    Marked gone: 2
+      day 1 01:00:45  bob  by ann  rightly
+      day 1 01:00:59  dee  by ann  rightly
+
+    Requests: 1
+      day 1 01:00:10  bob  ssh  not served, after ann answered for it
+
+    """
+}
+
+test "when the whole reserve crashes, the first to restart refills it" {
+  text = """
+    delay 1ms
+    set probe_every 20ms
+    set keep_awake 2
+    machine ann
+    machine bob ssh
+    machine cy ssh
+    machine dee
+    use dee day 1 00:30-09:00
+    down dee day 1 01:00
+    down ann day 1 01:00 for 30m
+    run 2h40m
+    """
+
+  expect report_of(text) == """
+    4 machines at day 1 02:40:00, with 0% loss and seed 1, keeping 2 awake
+
+    Machine  Really  Presumed  Watcher  Idle hours  Hours slept  Needless wakings
+    ann      awake   awake     -               2.2          0.0                 0
+    bob      awake   awake     -               2.7          1.0                 1
+    cy       asleep  asleep    ann             2.7          2.5                 0
+    dee      down    gone      -               0.5          0.3                 0
+
+    Sleep gained: 3.8 of 8.0 idle hours (48%)
+    Needless wakings: 1 (reserve 1)
+
+    Unwatched periods: 2
+      day 1 01:00:00  bob  for 0:30:24  after ann crashed  until ann adopted it
+      day 1 01:00:00  cy   for 0:30:24  after ann crashed  until ann adopted it
+
+    Short of the reserve: 1
+      day 1 01:00:00  for 0:30:29  after ann crashed  until bob woke
+
+    Marked gone: 1
+      day 1 01:30:59  dee  by ann  rightly
+
+    Requests: none
+
+    """
+}

@@ -1,9 +1,22 @@
-// Keeping the reserve whole. Every awake machine makes sure of enough others.
+// Keeping the reserve whole. Every awake machine makes sure of enough others. If there are too few,
+// they all pick the same sleepers for the empty places, and each wakes just those that it watches.
 part of node
 
 // Random probes could take too long to find that one of these has crashed.
 fn Node.probe_reserve(edit self, now: Duration) {
   if @headcount is some(count) { @start_probes(now, count.relied_on()) }
+}
+
+// A replacement's watcher may have crashed since the last round. And if there are too few sleepers,
+// one that's thought gone may have come back while this machine was asleep.
+fn Node.review_empty_places(edit self, now: Duration) {
+  found = @replacements().size
+  edit count = @headcount else return
+  count.ask_for_review()
+  if found < count.empty_places() {
+    uncounted = count.uncounted()
+    @start_probes(now, uncounted)
+  }
 }
 
 fn Node.start_probes(edit self, now: Duration, targets: [MachineId]) {
@@ -17,7 +30,34 @@ fn Node.start_probes(edit self, now: Duration, targets: [MachineId]) {
 fn Node.tend_reserve(edit self, now: Duration) -> List<Action> {
   edit count = @headcount else return []
   calls_roll = count.advance(now, @policy)
+  is_short = count.finding is :short
+
+  // The probes find any that have lost their watcher.
+  chosen = @replacements()
+  @start_probes(now, chosen)
+  if is_short { @watchlist.wake_for_reserve(chosen, now) }
   if calls_roll { [:send(:everyone, :roll_call)] } else { [] }
+}
+
+// Returns a sleeper for each empty place. One keeps its place until it wakes or is marked gone.
+fn Node.replacements(self) -> List<MachineId> {
+  count = @headcount else return []
+  var chosen = List<MachineId>()
+  for machine, standing in count.standings {
+    if chosen.size >= count.empty_places() { break }
+    if @could_fill_a_place(machine, standing) { chosen.push(machine) }
+  }
+
+  chosen
+}
+
+// One that has fallen silent or was marked gone has a check of its own, which holds no place.
+fn Node.could_fill_a_place(self, machine: MachineId, standing: Standing) -> Bool {
+  if @watchlist.watches.get(machine) is some(watch) {
+    return watch.duty.note is not none and @directory.doubt(watch.duty) is none
+  }
+
+  standing is :absent and not @directory.marked_gone_at.has(machine)
 }
 
 // It names its sleepers too, so that both machines would pick the same ones for an empty place.

@@ -1,6 +1,8 @@
 import random
 import ./history { Gap, Verdict }
 import ./node { Power }
+import ./schedule { format_length }
+import ./shortages { Relief, Stretch }
 
 fn play(lines: [Str]) -> Outcome { run(scenario.parse(lines.join("\n"))) }
 
@@ -458,4 +460,175 @@ test "loss only delays that" {
   machines = List.filled_by(12, id => "machine pc{id}").join("\n")
   outcome = play([machines, "set keep_awake 3", "run 1h", "loss 20%", "seed {each(1..=5)}"])
   expect outcome.powers().count(power => power is :awake) == 3
+}
+
+// Two hours of short uses and requests, so that machines sleep through each other's news. Most of
+// what happens comes in bursts, often within the same second, and crashes favor the first listed.
+fn office_with_reserve(count: Int, keep_awake: Int, crashes: Int, seed: Int) -> Scenario {
+  var rng = random.new(seed), lines = List.filled_by(count, id => "machine pc{id} ssh")
+  lines += ["run 2h", "seed {seed}", "set keep_awake {keep_awake}"]
+  for _ in 0..rng.below(2 * count) {
+    start = draw_time(edit rng)
+    (from, to) = (format_length(start), format_length(start + 1s * (1 + rng.below(1200))))
+    lines.push("use pc{rng.below(count)} day 1 {from}-{to}")
+  }
+
+  for _ in 0..rng.below(4) {
+    lines.push("request pc{rng.below(count)} ssh day 1 {format_length(draw_time(edit rng))}")
+  }
+
+  for _ in 0..crashes {
+    id = rng.below(if rng.chance(0.5) { min(keep_awake + 1, count) } else { count })
+    length = ["", "", "for 10s", "for 70s", "for 20m"][rng.below(5)]
+    lines.push("down pc{id} day 1 {format_length(draw_time(edit rng))} {length}")
+  }
+
+  scenario.parse(lines.join("\n"))
+}
+
+fn draw_time(edit rng: random.Rng) -> Duration {
+  spread = [1, 10, 120][rng.below(3)]
+  20m * rng.below(5) + 10s * rng.below(spread)
+}
+
+// Every machine's power from one moment until the next change.
+data Phase { start: Duration, end: Duration, powers: List<Power> }
+
+fn Phase.awake(self) -> Int { @powers.count(power => power is :awake) }
+
+fn Phase.down(self) -> Int { @powers.count(power => power is :crashed) }
+
+// Looks at the machines themselves, whenever time moves on. The first phase is before the run.
+fn phases_of(plan: Scenario) -> (List<Phase>, History) {
+  var world = Simulation.new(plan)
+  var phases: List<Phase> = [
+    Phase { start: -1s, end: 0s, powers: plan.machines.map(_ => Power.awake) },
+  ]
+  loop {
+    next = world.agenda.next_before(plan.length)
+    end = next?.0 else plan.length
+    if end > world.now {
+      powers = world.office.nodes.map(each => each.power)
+      if powers == phases[phases.size - 1].powers {
+        phases[phases.size - 1].end = end
+      } else {
+        phases.push(Phase { start: world.now, end, powers })
+      }
+    }
+
+    world.now = end
+    world.handle((next else break).1)
+  }
+
+  world.history.finish(plan.length)
+  (phases, take world.history)
+}
+
+// The ticket's words, done plainly.
+fn expected_stretches(phases: [Phase], reserve: Int) -> List<Stretch> {
+  var stretches = List<Stretch>(), last_crash: MachineId? = none
+  ids = List.filled_by(phases[0].powers.size, id => id)
+  for at in 1..phases.size {
+    (before, phase) = (phases[at - 1], phases[at])
+    last_crash = ids.find_where(id => before.powers[id] is :awake and phase.powers[id] is :crashed)
+      else last_crash
+    if phase.awake() >= reserve or before.awake() < reserve { continue }
+
+    var last = at
+    while last + 1 < phases.size and phases[last + 1].awake() < reserve { last += 1 }
+
+    var relief: Relief = :run_ended
+    if phases.get(last + 1) is some(whole) {
+      short = phases[last].powers
+      first = ids.find_where(id => short[id] is not :awake and whole.powers[id] is :awake)
+        else panic("nobody came up")
+      relief = if short[first] is :crashed { :restarted(first) } else { :woke(first) }
+    }
+
+    crashed = last_crash else panic("the office is short with no crash")
+    stretches.push(Stretch { start: phase.start, end: phases[last].end, crashed, relief })
+  }
+
+  stretches
+}
+
+// The time allowed starts again at each crash, and whenever a refill becomes possible.
+fn is_refilled_in_time(phases: [Phase], reserve: Int) -> Bool {
+  var deadline: Duration? = none
+  for at in 1..phases.size {
+    (before, phase) = (phases[at - 1], phases[at])
+    for id, power in phase.powers {
+      if power is :crashed and before.powers[id] is not :crashed { deadline = none }
+    }
+
+    if 0 < phase.awake() < reserve and phase.powers.size - phase.down() >= reserve {
+      due = deadline else (phase.start + 2m + 1m * phase.down())
+      if phase.end > due { return false }
+      deadline = due
+    } else {
+      deadline = none
+    }
+  }
+
+  true
+}
+
+fn reserve_wakings(past: History) -> Int {
+  past.records.sum(record => record.needless_wakings.count(reason => reason == :reserve))
+}
+
+// Returns the number of wakings for the reserve.
+fn check_refills(count: Int, keep_awake: Int, crashes: Int, seed: Int) -> Int {
+  (phases, past) = phases_of(office_with_reserve(count, keep_awake, crashes, seed))
+  expect is_refilled_in_time(phases, min(keep_awake, count))
+
+  // A sleeper's crash empties no place, so it's no excuse for a waking.
+  var places_emptied = 0
+  for at in 1..phases.size {
+    for id, power in phases[at].powers {
+      if power is :crashed and phases[at - 1].powers[id] is :awake | :resuming(_) {
+        places_emptied += 1
+      }
+    }
+  }
+
+  expect reserve_wakings(past) <= places_emptied
+  reserve_wakings(past)
+}
+
+type ReserveSize = Int where 2 <= it <= 6
+type CrashCount = Int where 0 <= it <= 12
+
+test "with no loss, the reserve is refilled in time, by one waking at most for each crash" (
+  count: OfficeSize,
+  keep_awake: ReserveSize,
+  crashes: CrashCount,
+  seed: Int,
+) {
+  _ = check_refills(count, keep_awake, crashes, seed)
+}
+
+test "that holds in 300 small offices, many of which do need a waking" {
+  wakings =
+    List.filled_by(300, seed => check_refills(5 + seed % 5, 2 + seed % 3, 1 + seed % 7, seed))
+  expect wakings.count(count => count > 0) > 100
+}
+
+test "whatever is lost, the stretches listed are just those in which the office was short" (
+  count: OfficeSize,
+  keep_awake: ReserveSize,
+  crashes: CrashCount,
+  seed: Int,
+  loss: u8,
+) {
+  plan = Scenario { ..office_with_reserve(count, keep_awake, crashes, seed), loss: F64(loss % 101) }
+  (phases, past) = phases_of(plan)
+  expect past.shortages.stretches == expected_stretches(phases, min(keep_awake, count))
+}
+
+test "with no crash, news that's lost wakes nobody for the reserve" {
+  for seed in 0..200 {
+    past = run(Scenario { ..office_with_reserve(8, 2 + seed % 3, 0, seed), loss: 10.0 }).history
+    expect reserve_wakings(past) == 0 and past.shortages.stretches == []
+  }
 }

@@ -79,5 +79,6 @@ fn Node.watch_over(edit self, duty: Duty) {
   if @directory.doubt(duty) is some(absence) { @watchlist.heed(absence) }
   if edit @headcount is some(count) {
     count.set(duty.machine, if duty.note is none { :silent } else { :absent })
+    count.ask_for_review()
   }
 }

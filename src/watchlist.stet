@@ -138,6 +138,16 @@ pub fn Watchlist.wake_on_demand(edit self, machine: MachineId, now: Duration) {
   watch.reason = :request
 }
 
+// A series that has begun keeps its reason, as well as its pace.
+pub fn Watchlist.wake_for_reserve(edit self, machines: [MachineId], now: Duration) {
+  for machine in machines {
+    if edit @watches.get(machine) is some(watch) and watch.series.sent == 0 {
+      watch.series.start_by(now)
+      watch.reason = :reserve
+    }
+  }
+}
+
 // Makes a sleeper's check due at once, if it was marked gone after it left its note.
 pub fn Watchlist.heed(edit self, absence: Absence) {
   claim @has_only_hastened(old self) and @has_heeded(absence)
