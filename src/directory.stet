@@ -102,6 +102,7 @@ pub spec fn tells(sender: MachineId, message: Message, machine: Int, entry: Entr
     :awake(stamp) => machine == sender and entry == Entry { stamp, state: :awake }
     :goodnight(stamp, note) => machine == sender and entry == Entry { stamp, state: :asleep(note) }
     :gone(subject, stamp) => machine == subject and entry == Entry { stamp, state: :gone }
+    :last_heard(subject, stamp) => machine == subject and entry == Entry { stamp, state: :awake }
     :watching(duties) => describes(duties, machine, entry)
     :offer(offer) => describes(offer.duties, machine, entry)
     :seeking(_) | :willing(_) | :accepted(_) | :wake(_) | :missing(_) | :probe(_) | :roll_call =>

@@ -36,12 +36,14 @@ pub fn Headcount.empty_places(self) -> Int { max(@reserve - @present_count, 0) }
 
 pub fn Headcount.counts(self, machine: MachineId) -> Bool { @standings[machine] is :present }
 
-// Returns just enough of the others to make up the reserve. They're the next after the owner, round
-// the office, so that no machine is probed by everyone.
-pub fn Headcount.relied_on(self) -> List<MachineId> {
+// The first two listed probe all that they count, so a crash is found by the first that's left. The
+// rest probe just enough to make up the reserve. They take those listed next, round the office, as
+// a machine that everyone probed would keep dropping its offers.
+pub fn Headcount.to_probe(self) -> List<MachineId> {
+  probes_all = @standings[..@owner].count(standing => standing is :present) < 2
   var others = List<MachineId>()
   for offset in 1..@standings.size {
-    if others.size + 1 >= @reserve { break }
+    if others.size + 1 >= @reserve and not probes_all { break }
     machine = (@owner + offset) % @standings.size
     if @counts(machine) { others.push(machine) }
   }

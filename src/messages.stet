@@ -52,6 +52,8 @@ pub type Message =
   | missing(List<Absence>)  // These sleepers of yours were marked gone after they left their notes.
   | probe(MachineId)        // Is anyone answering for this machine?
   | roll_call               // I count too few for the reserve. Who is awake?
+  // This machine has stopped answering, and was awake at this stamp.
+  | last_heard(MachineId, Stamp)
 
 // A watcher takes over its sleeper's address, so a packet to `address` reaches both of them.
 pub type Destination = everyone | machine(MachineId) | address(MachineId)

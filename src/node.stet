@@ -446,6 +446,7 @@ fn Node.receive(edit self, now: Duration, sender: MachineId, message: Message) -
     :missing(absences) => @note_absences(absences)
     :probe(machine) => return @answer_probe(sender, machine)
     :roll_call => return @answer_roll_call(sender)
+    :last_heard(machine, stamp) => if @counts(machine) { @directory.record(machine, stamp, :awake) }
   }
 
   []
@@ -579,6 +580,7 @@ pub spec fn Node.may_say(self, message: Message, before: Node) -> Bool {
         }
     }
     :gone(machine, _) => not @watchlist.watches.has(machine)
+    :last_heard(machine, stamp) => @directory.entries.get(machine) == Entry { stamp, state: :awake }
     :seeking(_) | :willing(_) | :accepted(_) | :wake(_) | :missing(_) | :probe(_) | :roll_call =>
       @power is :awake
   }

@@ -477,16 +477,16 @@ test "a machine that has come up calls the roll until enough answer, or a full s
 }
 
 test "a watcher with an old note doesn't hide the crash of a machine that's relied on" {
-  var ann = Node.new(0, 1000, [], Policy { keep_awake: 2 }, seed: 1)
-  _ = ann.step(0s, :packet(1, :awake(5)))
+  var last = Node.new(999, 1000, [], Policy { keep_awake: 2 }, seed: 1)
+  _ = last.step(0s, :packet(0, :awake(5)))
   note = Frozen.of(Note { services: [], left_at: 0s, wakes_at: none })
   for second in 60..=84 {
-    expect ann.headcount?.counts(1) == true
-    _ = ann.run_due_tasks(1s * second)
-    _ = ann.step(1s * second, :packet(2, :watching([Duty { machine: 1, stamp: 3, note }])))
+    expect last.headcount?.counts(0) == true
+    _ = last.run_due_tasks(1s * second)
+    _ = last.step(1s * second, :packet(2, :watching([Duty { machine: 0, stamp: 3, note }])))
   }
 
-  expect ann.headcount?.counts(1) == false and ann.probes.has(2)
+  expect last.headcount?.counts(0) == false and last.probes.has(1)
 }
 
 test "a machine stops counting when another finds it silent, under any stamp" {

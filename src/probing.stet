@@ -33,10 +33,10 @@ fn Node.try_probing(edit self, now: Duration, target: MachineId) -> List<Action>
 
   match @probes[target].advance(now, @policy.probe_attempts, @policy.reply_wait) {
     :wait => []
-    :send => [:send(:address(target), :probe(target))]
+    :send => [:send(:address(target), :probe(target))] + @share_last_word(target)
     :failed => {
       @probes.swap_remove(target)
-      was_counted = @headcount is some(count) and count.counts(target)
+      was_counted = @counts(target)
       actions = @handle_silence(target)
 
       // The one that's relied on in its place may have crashed too.

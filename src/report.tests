@@ -591,3 +591,48 @@ test "when the whole reserve crashes, the first to restart refills it" {
 
     """
 }
+
+test "a sleeper is woken only for the crash that leaves too few" {
+  text = """
+    delay 1ms
+    set probe_every 20ms
+    set keep_awake 2
+    machine ann
+    machine bob ssh
+    machine cy ssh
+    machine dee
+    machine eve
+    use ann daily 00:00-24:00
+    use dee day 1 00:30-09:00
+    use eve day 1 00:40-09:00
+    down eve day 1 00:50
+    down dee day 1 01:00
+    run 2h16m
+    """
+
+  expect report_of(text) == """
+    5 machines at day 1 02:16:00, with 0% loss and seed 1, keeping 2 awake
+
+    Machine  Really  Presumed  Watcher  Idle hours  Hours slept  Needless wakings
+    ann      awake   awake     -               0.0          0.0                 0
+    bob      awake   awake     -               2.3          0.5                 1
+    cy       asleep  asleep    ann             2.3          2.1                 0
+    dee      down    gone      -               0.5          0.3                 0
+    eve      down    gone      -               0.7          0.5                 0
+
+    Sleep gained: 3.4 of 5.7 idle hours (60%)
+    Needless wakings: 1 (reserve 1)
+
+    Unwatched periods: none
+
+    Short of the reserve: 1
+      day 1 01:00:00  for 0:00:29  after dee crashed  until bob woke
+
+    Marked gone: 2
+      day 1 00:50:59  eve  by ann  rightly
+      day 1 01:00:59  dee  by ann  rightly
+
+    Requests: none
+
+    """
+}

@@ -2,9 +2,14 @@
 // they all pick the same sleepers for the empty places, and each wakes just those that it watches.
 part of node
 
+// Says whether `machine` is another that this one counts toward the reserve.
+fn Node.counts(self, machine: MachineId) -> Bool {
+  machine != @id and @headcount is some(count) and count.counts(machine)
+}
+
 // Random probes could take too long to find that one of these has crashed.
 fn Node.probe_reserve(edit self, now: Duration) {
-  if @headcount is some(count) { @start_probes(now, count.relied_on()) }
+  if @headcount is some(count) { @start_probes(now, count.to_probe()) }
 }
 
 // A replacement's watcher may have crashed since the last round. And if there are too few sleepers,
@@ -25,6 +30,16 @@ fn Node.start_probes(edit self, now: Duration, targets: [MachineId]) {
       @probes[target] = Series.starting_at(now)
     }
   }
+}
+
+// Several machines may be about to find `target` silent, each with a different stamp for it. So the
+// last repeat of a probe shares that stamp. They then adopt it as equals, and the first listed
+// stays.
+fn Node.share_last_word(self, target: MachineId) -> List<Action> {
+  entry = @directory.entries[target]
+  is_last_repeat = @probes[target].sent == max(@policy.probe_attempts, 2)
+  if not (is_last_repeat and @counts(target) and entry.state is :awake) { return [] }
+  [:send(:everyone, :last_heard(target, entry.stamp))]
 }
 
 fn Node.tend_reserve(edit self, now: Duration) -> List<Action> {

@@ -632,3 +632,17 @@ test "with no crash, news that's lost wakes nobody for the reserve" {
     expect reserve_wakings(past) == 0 and past.shortages.stretches == []
   }
 }
+
+test "of machines that find a neighbor silent together, the first listed marks it gone" {
+  lost = each(0..5)
+  var lines = List.filled_by(5, id => "machine pc{id}\nuse pc{id} daily 00:00-24:00")
+  lines += ["set keep_awake 2", "down pc{lost} day 1 00:20:30", "run 30m", "seed {each(1..=5)}"]
+  expect play([lines.join("\n")]).history.verdicts == [
+    Verdict {
+      at: 21m + 59s,
+      machine: lost,
+      watcher: if lost == 0 { 1 } else { 0 },
+      truth: :crashed,
+    },
+  ]
+}

@@ -39,6 +39,7 @@ spec fn is_sound(nodes: [Node], past: Past, sender: MachineId, action: Action) -
     :awake(stamp) => is_true(nodes, past, sender, Entry { stamp, state: :awake })
     :goodnight(stamp, note) => is_true(nodes, past, sender, Entry { stamp, state: :asleep(note) })
     :gone(machine, stamp) => is_true(nodes, past, machine, Entry { stamp, state: :gone })
+    :last_heard(machine, stamp) => is_true(nodes, past, machine, Entry { stamp, state: :awake })
     :watching(duties) => every duty in duties {
       is_true(nodes, past, duty.machine, entry_for(duty)) and is_kept(nodes, past, duty, sender)
     }
