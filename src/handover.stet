@@ -33,7 +33,17 @@ fn Node.is_always_needed(self) -> Bool {
 fn Node.seek_successor(edit self, now: Duration) -> List<Action> {
   @next_seek = now + @policy.handover_retry
   withdrawal = @withdraw_offer()
-  @backers.clear()
+
+  // With loss, a large reserve would never all answer at once, so agreements add up over the tries.
+  // But none is saved for when a machine can be spared, as its giver may have crashed by then.
+  sees_spare = @headcount is some(count) and count.has_spare()
+  if @saw_spare and sees_spare and @headcount is some(count) {
+    @backers.retain(backer => count.counts(backer))
+  } else {
+    @backers.clear()
+  }
+
+  @saw_spare = sees_spare
   withdrawal + [:send(:everyone, :seeking(@place))]
 }
 

@@ -34,6 +34,8 @@ pub fn Headcount.new(owner: MachineId, machine_count: Size, keep_awake: Int) -> 
 
 pub fn Headcount.empty_places(self) -> Int { max(@reserve - @present_count, 0) }
 
+pub fn Headcount.has_spare(self) -> Bool { @present_count > @reserve }
+
 pub fn Headcount.counts(self, machine: MachineId) -> Bool { @standings[machine] is :present }
 
 // The first two listed probe all that they count, so a crash is found by the first that's left. The

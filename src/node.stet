@@ -37,6 +37,7 @@ pub type Node {
   pub readonly handover: Handover? = none,
   pub readonly place: Place = 0,
   pub readonly backers: Set<MachineId> = Set(),  // those that have agreed to stay up for it
+  saw_spare: Bool = false,  // at its last try, if it has been drowsy ever since
   probes: Map<MachineId, Series> = Map(),  // those that have had no answer yet
   headcount: Headcount?,  // none if there's no reserve, or no machine to spare for it
   rng: random.Rng,
@@ -524,7 +525,10 @@ fn Node.tick(edit self, now: Duration) -> List<Action> {
   }
 }
 
-fn Node.stay_up_until(edit self, time: Duration) { @drowsy_at = max(@drowsy_at, time) }
+fn Node.stay_up_until(edit self, time: Duration) {
+  @drowsy_at = max(@drowsy_at, time)
+  @saw_spare = false
+}
 
 fn Node.shut_down(edit self, power: Power) {
   proved require power is :crashed or not @is_in_use

@@ -434,11 +434,22 @@ test "an offer waits for enough different backers, and goes to the first listed 
   expect ann.offer_to(3, 1h) is [:send(:machine(2), :offer(_))]
 }
 
-test "a machine that asks again counts its backers afresh" {
+test "a machine that starts to ask counts its backers afresh" {
   var ann = one_of_five(0)
   _ = ann.offer_to(1, 1h)
   expect ann.run_due_tasks(1h).has(:send(:everyone, :seeking(0)))
   expect ann.offer_to(2, 1h) == []
+}
+
+test "agreements add up over the tries, unless their giver falls silent or the asker is used" {
+  var ann = one_of_five(0)
+  _ = ann.seek_successor(1h)
+  _ = ann.offer_to(1, 1h)
+  inputs = each<List<Input>>([], [:packet(3, :gone(1, 0))], [:user_arrived, :user_left(none)])
+  for input in inputs { _ = ann.step(1h, input) }
+
+  _ = ann.seek_successor(2h)
+  expect ann.offer_to(2, 2h).is_empty() != inputs.is_empty()
 }
 
 test "two machines that have counted on each other don't both sleep" {

@@ -456,10 +456,12 @@ test "an idle office soon settles at its reserve, which is the machines listed f
   for each in outcome.nodes { expect (each.power is :awake) == (each.id < keep_awake) }
 }
 
-test "loss only delays that" {
+test "loss only delays that, even if nearly every machine has to agree" {
+  keep_awake = each(3, 11)
   machines = List.filled_by(12, id => "machine pc{id}").join("\n")
-  outcome = play([machines, "set keep_awake 3", "run 1h", "loss 20%", "seed {each(1..=5)}"])
-  expect outcome.powers().count(power => power is :awake) == 3
+  outcome =
+    play([machines, "set keep_awake {keep_awake}", "run 30m", "loss 20%", "seed {each(1..=5)}"])
+  expect outcome.powers().count(power => power is :awake) == keep_awake
 }
 
 // Two hours of short uses and requests, so that machines sleep through each other's news. Most of
@@ -645,4 +647,15 @@ test "of machines that find a neighbor silent together, the first listed marks i
       truth: :crashed,
     },
   ]
+}
+
+test "a machine that's used as another crashes takes its place, and relieves nobody" {
+  (crash, use) = each(("00", "00"), ("05", "05"), ("05", "10"), ("05", "20"))
+  past = play([
+    "machine ann\nmachine bob\nmachine cy\nmachine dee\nset keep_awake 2\nrun 2h",
+    "use dee daily 00:00-24:00\ndown dee day 1 01:00:{crash}",
+    "use cy day 1 01:00:{use}-09:00",
+  ]).history
+
+  expect past.records[0].slept == 0s and reserve_wakings(past) == 0
 }
