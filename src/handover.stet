@@ -31,6 +31,8 @@ fn Node.is_always_needed(self) -> Bool {
 }
 
 fn Node.seek_successor(edit self, now: Duration) -> List<Action> {
+  proved require @power is :awake
+
   @next_seek = now + @policy.handover_retry
   withdrawal = @withdraw_offer()
 
@@ -51,6 +53,20 @@ fn Node.seek_successor(edit self, now: Duration) -> List<Action> {
 // first listed last, so the drowsy machines of an idle office can back each other without moving.
 pub fn Node.is_behind(self, neighbor: MachineId, place: Place) -> Bool {
   @place > place or (@place == place and @id < neighbor)
+}
+
+// Says whether the machine is behind the one that it backs, if the action is an agreement.
+pub spec fn Node.stands_by(self, action: Action) -> Bool {
+  if @policy.has_reserve() and action is :send(to, :willing(place)) {
+    to is :machine(asker) and @is_behind(asker, place)
+  }
+}
+
+pub spec fn Node.has_only_willing_backers(self, before: Node, input: Input) -> Bool {
+  every backer in @backers {
+    (before.backers.has(backer) and @place == before.place)
+      or (input is :packet(sender, :willing(place)) and sender == backer and place == @place)
+  }
 }
 
 // With no reserve, the line isn't needed, as accepting an offer withdraws the successor's own.
@@ -86,7 +102,8 @@ fn Node.withdraw_offer(edit self) -> List<Action> {
 }
 
 fn Node.make_offer(edit self, now: Duration, successor: MachineId) -> List<Action> {
-  proved require @power is :awake and not @is_in_use
+  proved require @power is :awake and not @is_in_use and @backers.size >= @policy.keep_awake
+  proved require @backers.has(successor) and every backer in @backers { successor <= backer }
 
   @stamp += 1
   note = Frozen.of(Note { services: @services, left_at: now, wakes_at: @expected_use })
@@ -100,6 +117,16 @@ fn Node.make_offer(edit self, now: Duration, successor: MachineId) -> List<Actio
 
 fn Node.consider_offer(edit self, now: Duration, sender: MachineId, offer: Offer) -> List<Action> {
   proved require @power is :awake
+  claim @watchlist.has_no_attempt_since(old @watchlist)
+  claim @stamp >= old @stamp and (@handover is none or @handover == old @handover)
+  claim every action in result {
+    action is :send(_, message)
+      and @may_say(message, old self)
+      and message is not :willing(_) | :gone(_, _)
+  }
+
+  claim result.is_empty() or every duty in offer.duties { @has_inherited(duty) }
+  claim every _, watch in (old @watchlist).watches { @watchlist.covers(watch.duty) }
 
   is_withdrawn = @directory.is_stale(sender, offer.stamp)
   if is_withdrawn or not @would_relieve(sender, now) { return [] }

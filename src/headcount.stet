@@ -22,6 +22,8 @@ pub type Headcount {
   pub readonly finding: Finding = :whole,
   pub readonly needs_review: Bool = false,  // there may be something new to do for an empty place
 }
+  claim @present_count == @standings.count(standing => standing is :present)
+  claim (@finding is :whole) == (@present_count >= @reserve)
 
 pub fn Headcount.new(owner: MachineId, machine_count: Size, keep_awake: Int) -> Headcount {
   Headcount {

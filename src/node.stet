@@ -26,7 +26,7 @@ pub data Handover { successor: MachineId, offer: Offer, note: Frozen<Note> }
 
 pub type Node {
   pub readonly id: MachineId,
-  policy: Policy,
+  pub readonly policy: Policy,
   services: List<Text>,
   pub readonly power: Power = :awake,
   pub readonly stamp: Stamp = 0,
@@ -61,6 +61,16 @@ pub type Node {
   // It never puts off the check of a sleeper that it knows was marked gone after it left its note.
   claim every machine, marked_at in @directory.marked_gone_at {
     @watchlist.has_heeded(Absence { machine, marked_at })
+  }
+
+  // It makes an offer, and sleeps, only when a whole reserve has agreed to stay up.
+  claim if @handover is not none or @power is :asleep | :resuming(_) {
+    @backers.size >= @policy.keep_awake
+  }
+
+  // The offer goes to the first listed of those.
+  claim if @handover is some(open) {
+    @backers.has(open.successor) and every backer in @backers { open.successor <= backer }
   }
 
   // An open offer holds the machine itself and every sleeper that it has now. So whatever adds a
@@ -162,12 +172,19 @@ pub fn Node.step(edit self, now: Duration, input: Input) -> List<Action> {
       and old @handover is none {
     if not @is_in_use and now >= @drowsy_at and not (old self).has_series_to_finish() {
       @backers.has(neighbor)
+        and (old @backers.size >= @policy.keep_awake or @backers.has_all(old @backers))
         and if @backers.size >= @policy.keep_awake {
           @handover is some(open)
             and result == [:send(:machine(open.successor), :offer(open.offer))]
         }
     }
   }
+
+  // It never moves forward in line, it gets behind whoever it backs, and it counts only on those
+  // that have agreed to its present place.
+  claim @place >= old @place
+  claim every action in result { @stands_by(action) }
+  claim @has_only_willing_backers(old self, input)
 
   // An offer is opened by sending it, under a stamp that no earlier offer had.
   claim @stamp >= old @stamp
@@ -395,6 +412,12 @@ pub fn Node.step(edit self, now: Duration, input: Input) -> List<Action> {
     every absence in absences { @watchlist.has_heeded(absence) }
   }
 
+  // The prover won't open this much code unless it's asked to.
+  proof {
+    unfold Node.consider_offer
+    unfold Node.try_probing
+  }
+
   match input {
     :tick => @tick(now)
     :packet(sender, message) => {
@@ -498,6 +521,11 @@ pub fn Node.alarm(self) -> Duration? {
       and every _, watch in @watchlist.watches { at <= watch.series.due }
   }
 
+  // Nor a round of probes, or work for the reserve.
+  claim if @power is :awake and result is some(at) {
+    at <= @next_probe_round and if @headcount?.due() is some(due) { at <= due }
+  }
+
   @next_task()?.at
 }
 
@@ -531,7 +559,7 @@ fn Node.stay_up_until(edit self, time: Duration) {
 }
 
 fn Node.shut_down(edit self, power: Power) {
-  proved require power is :crashed or not @is_in_use
+  proved require power is :crashed or @handover is not none
 
   @handover = none
   @watchlist = Watchlist.new()

@@ -1,6 +1,6 @@
 // All the machines together, on any network. A packet that was sent may arrive at any time, any
 // number of times or never, and the machines' clocks needn't agree.
-part proofs/office
+part proofs/office, proofs/reserve
 
 import ./directory { Entry, entry_for, tells }
 import ./messages { Action, Destination, Duty, MachineId, Message, Note, Stamp }
@@ -8,13 +8,23 @@ import ./node { Input, Node, accepts, is_later_word }
 import ./policy { Policy }
 import ./watchlist { Watchlist }
 
-pub type Office { pub readonly nodes: List<Node>, past: ProofOnly<Past> }
+pub type Office { pub readonly nodes: List<Node>, keep_awake: Int, past: ProofOnly<Past> }
   // Every sleeper has an awake watcher that holds the note it left, unless a machine crashed while
   // watching over this sleep, or marked it gone.
   claim every_sleeper_is_watched(@nodes, @past)
 
   // That follows from this, which each step keeps true.
   claim is_consistent(@nodes, @past)
+
+  // A reserve is never short by more than the machines that are down.
+  claim if @keep_awake >= 2 { keeps_reserve(@nodes, @keep_awake) }
+
+  // That follows from this, in the same way.
+  claim if @keep_awake >= 2 { is_in_line(@nodes, @past, @keep_awake) }
+
+spec fn keeps_reserve(nodes: [Node], keep_awake: Int) -> Bool {
+  nodes.count(node => node.power is :awake | :crashed) >= min(keep_awake, nodes.size)
+}
 
 spec fn every_sleeper_is_watched(nodes: [Node], past: Past) -> Bool {
   every sleeper in nodes {
@@ -44,6 +54,7 @@ pub fn Office.new(services: [List<Text>], policy: Policy, seed: Int) -> Office {
   count = services.size
   Office {
     nodes: List.filled_by(count, id => Node.new(id, count, services[id], policy, seed)),
+    keep_awake: policy.keep_awake,
     past: proof_only(Past { sent: [], notes: services.map(_ => none), lost: [] }),
   }
 }
@@ -65,6 +76,14 @@ pub fn Office.step(edit self, now: Duration, id: MachineId, input: Input) -> Lis
   prove step.is_possible()  // This is where `Node.step`'s claims are used.
   proof stays_consistent(step)
   proof consistency_is_enough(@nodes, @past)  // Without this, the search is long.
+  prove step.queues_by_the_rules()
+  prove if @keep_awake >= 2 {
+    is_in_line(@nodes, @past, @keep_awake) and keeps_reserve(@nodes, @keep_awake)
+  } by {
+    stays_in_line(step, @keep_awake)
+    the_line_is_enough(@nodes, @past, @keep_awake)
+  }
+
   actions
 }
 

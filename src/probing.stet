@@ -30,6 +30,13 @@ fn Node.answer_probe(edit self, prober: MachineId, target: MachineId) -> List<Ac
 
 fn Node.try_probing(edit self, now: Duration, target: MachineId) -> List<Action> {
   proved require @power is :awake
+  claim @watchlist.has_no_attempt_since(old @watchlist)
+  claim @stamp >= old @stamp and (@handover is none or @handover == old @handover)
+  claim every action in result {
+    action is :send(_, message)
+      and @may_say(message, old self)
+      and message is not :willing(_) | :gone(_, _)
+  }
 
   match @probes[target].advance(now, @policy.probe_attempts, @policy.reply_wait) {
     :wait => []

@@ -43,6 +43,18 @@ fn Node.share_last_word(self, target: MachineId) -> List<Action> {
 }
 
 fn Node.tend_reserve(edit self, now: Duration) -> List<Action> {
+  claim @watchlist.has_only_hastened(old @watchlist)
+  claim result is [] | [:send(:everyone, :roll_call)]
+
+  // It wakes nobody until it has found the reserve short, and then just the replacements.
+  claim if @headcount?.finding == :short {
+    Watchlist.wake_for_reserve(now: now) called
+  } else {
+    identical(@watchlist, old @watchlist)
+  }
+
+  claim before Watchlist.wake_for_reserve(_, machines, _) { Node.replacements returned machines }
+
   edit count = @headcount else return []
   calls_roll = count.advance(now, @policy)
   is_short = count.finding is :short
@@ -56,9 +68,26 @@ fn Node.tend_reserve(edit self, now: Duration) -> List<Action> {
 
 // Returns a sleeper for each empty place. One keeps its place until it wakes or is marked gone.
 fn Node.replacements(self) -> List<MachineId> {
+  claim if @headcount is some(tally) {
+    result.size <= tally.empty_places()
+      and result.all_distinct(each => each)
+      and every machine, standing in tally.standings {
+        // One that could fill a place is left out only if those listed before it have filled all.
+        result.has(machine)
+          == (@could_fill_a_place(machine, standing)
+            and not (result.size == tally.empty_places() and result.all(each => each < machine)))
+      }
+  }
+
   count = @headcount else return []
   var chosen = List<MachineId>()
   for machine, standing in count.standings {
+    invariant chosen.size <= count.empty_places() and chosen.all_distinct(each => each)
+    invariant every each in chosen { each < machine }
+    invariant every earlier in 0..machine {
+      chosen.has(earlier) == @could_fill_a_place(earlier, count.standings[earlier])
+    }
+
     if chosen.size >= count.empty_places() { break }
     if @could_fill_a_place(machine, standing) { chosen.push(machine) }
   }

@@ -17,6 +17,23 @@ pub type Shortages {
   last_crash: MachineId? = none,
   pub readonly stretches: List<Stretch> = [],
 }
+  claim @awake_count == @powers.count(power => power is :awake)
+
+  // Each stretch has some length, they're in order, and no two touch.
+  claim every stretch in @stretches { stretch.start < stretch.end <= @moment }
+  claim every at in 1..@stretches.size { @stretches[at - 1].end < @stretches[at].start }
+
+spec fn Shortages.lists(self, time: Duration) -> Bool {
+  any stretch in @stretches { stretch.start <= time < stretch.end }
+}
+
+// Says whether the time from `before` until `now` was added if too few were awake, and no other.
+pub spec fn Shortages.has_judged(self, before: Shortages, now: Duration) -> Bool {
+  was_short = before.powers.count(power => power is :awake) < before.reserve
+  @reserve == before.reserve and @moment == max(before.moment, now) and every time: Duration {
+    @lists(time) == (before.lists(time) or (was_short and before.moment <= time < now))
+  }
+}
 
 pub fn Shortages.new(machine_count: Size, keep_awake: Int) -> Shortages {
   Shortages {
@@ -27,6 +44,8 @@ pub fn Shortages.new(machine_count: Size, keep_awake: Int) -> Shortages {
 }
 
 pub fn Shortages.record(edit self, now: Duration, machine: MachineId, power: Power) {
+  claim @has_judged(old self, now) and @powers == (old @powers).with_item_at(machine, power)
+
   @judge_until(now)
   before = replace(edit @powers[machine], power)
   @awake_count += Int(power is :awake) - Int(before is :awake)
@@ -37,6 +56,8 @@ pub fn Shortages.record(edit self, now: Duration, machine: MachineId, power: Pow
 }
 
 pub fn Shortages.judge_until(edit self, now: Duration) {
+  claim @has_judged(old self, now)
+
   if now <= @moment { return }
 
   @last_crash = @first_to_crash() else @last_crash

@@ -140,7 +140,25 @@ pub fn Watchlist.wake_on_demand(edit self, machine: MachineId, now: Duration) {
 
 // A series that has begun keeps its reason, as well as its pace.
 pub fn Watchlist.wake_for_reserve(edit self, machines: [MachineId], now: Duration) {
-  for machine in machines {
+  claim @has_only_hastened(old self)
+  claim every machine, watch in @watches {
+    if machines.has(machine) {
+      watch.series.sent > 0 or watch.series.due <= now
+    } else {
+      (old @watches).get(machine) == watch
+    }
+  }
+
+  for at, machine in machines {
+    invariant @has_only_hastened(old self)
+    invariant every other, watch in @watches {
+      if machines[..at].has(other) {
+        watch.series.sent > 0 or watch.series.due <= now
+      } else {
+        (old @watches).get(other) == watch
+      }
+    }
+
     if edit @watches.get(machine) is some(watch) and watch.series.sent == 0 {
       watch.series.start_by(now)
       watch.reason = :reserve
