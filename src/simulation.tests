@@ -1,6 +1,7 @@
 import random
 import ./history { Gap, Verdict }
 import ./node { Power }
+import ./policy { Policy }
 import ./schedule { format_length }
 import ./shortages { Relief, Stretch }
 
@@ -658,4 +659,25 @@ test "a machine that's used as another crashes takes its place, and relieves nob
   ]).history
 
   expect past.records[0].slept == 0s and reserve_wakings(past) == 0
+}
+
+test "with a reserve too, nobody answers for a machine that's gone for more than two minutes" {
+  for seed in 0..300 {
+    (plan, lost) = office_that_loses_one(4 + seed % 5, seed, "")
+    with_reserve = Scenario { ..plan, policy: Policy { keep_awake: 2 + seed % 2 } }
+    expect (longest_pretense(with_reserve, lost) else 0s) <= 2m
+  }
+}
+
+test "with no other sleeper left, one that came back unheard is woken in time" {
+  past = play([
+    "machine ann\nmachine bob\nmachine cy\nmachine dee\nset keep_awake 2\nrun 3h",
+    "use ann daily 00:00-24:00\nuse bob daily 00:00-24:00",
+    "down dee day 1 00:00 for 30m\ndown ann day 1 01:00\ndown bob day 1 01:00",
+    "use cy day 1 02:00-02:01\nseed {each(1..=10)}",
+  ]).history
+
+  [stretch] = past.shortages.stretches else panic("expected one stretch")
+  expect stretch.relief == :woke(3) and stretch.end <= 2h + 90s
+  expect past.records[3].needless_wakings == [:second_chance]
 }

@@ -31,6 +31,18 @@ if tail -n +2 report | cmp -s - other; then
   exit 1
 fi
 
+# A reserve of 3 among 300 loses its first two machines, and the first sleeper is down as well.
+{
+  echo "run 2h"
+  for id in $(seq 300); do echo "machine pc$id"; done
+  for id in 1 2 4; do echo "down pc$id day 1 01:00:01"; done
+} > night
+
+"$PROGRAM" night --keep-awake 3 > report
+expect_line '^Needless wakings: .*reserve 2\)$'
+expect_line '^Short of the reserve: 1$'
+expect_line '^  day 1 01:00:01  for 0:0[0-4]:..  after pc1 crashed  until pc6 woke$'
+
 # A report that can't be written exits with 3.
 if [ -w /dev/full ]; then
   code=0
