@@ -38,10 +38,11 @@ None.
 - A user wakes a machine at once. Only a wake packet takes `resume_time`.
 - Serving a request counts as a use, so the machine stays up for `idle_after`.
 - A machine that drops an offer and stays up tells everyone that it's awake. A probe for it or a
-  wake packet makes it drop one.
+  wake packet makes it drop one, as does a roll call.
 - A crash loses a machine's sleepers, but not what it presumes. It restarts awake.
 - A machine that has just woken or restarted presumes what it did before, until it hears otherwise.
-  If nobody else is up, it probes slowly at first, and wakes the sleepers whose notes it missed.
+  If nobody else is up, its random probes are slow at first, and it wakes the sleepers whose notes
+  it missed.
 - A sleeper may be adopted under the note from an earlier sleep. That note is handed on like any
   other, and sets the time of its check. A verdict under it doesn't sway a machine with later news,
   which adopts the sleeper and checks at once.
@@ -65,4 +66,18 @@ None.
   marked gone "wrongly".
 - The report lists a verdict once, until the machine has spoken or changed state, however many
   neighbors reach it. It leaves out requests that come after the end of the run.
+- If more than `keep_awake` would stay up for a machine, it takes the first to answer. So its
+  watcher needn't be the first listed of all that are awake.
+- A machine that counts too few awake, though none that it counted has fallen silent, wakes nobody
+  for the reserve until a full series of roll calls has failed. That's as long as a series of probes.
+- A replacement is picked by what its picker knows. So one that slept through a verdict may try that
+  machine again, and a sleeper whose note it missed is woken as "fell silent", not `reserve`.
+- If there are too few sleepers to refill the reserve, those that are marked gone are probed in
+  every round. One that has come back is woken as "thought gone".
+- Wake attempts that have begun keep their reason when the reserve needs that sleeper. Those for the
+  reserve go on even if it's made whole some other way.
+- With a reserve to refill, if several machines find one that they counted silent in the same round,
+  the first listed checks it and marks it gone. Loss, or `probe_attempts 1`, leaves that to chance.
+- The reserve is judged at the end of each moment. So if one machine comes up just as another
+  crashes, that neither starts a stretch nor breaks one.
 - Overlapping uses or outages count once. If a line such as `run` is repeated, the last one counts.
