@@ -68,6 +68,8 @@ None.
   neighbors reach it. It leaves out requests that come after the end of the run.
 - If more than `keep_awake` would stay up for a machine, it takes the first to answer. So its
   watcher needn't be the first listed of all that are awake.
+- While more than the reserve are awake, a drowsy machine's agreements add up over its tries. So it
+  may sleep just after a backer has crashed, and a short stretch then starts at that sleep.
 - A machine that counts too few awake, though none that it counted has fallen silent, wakes nobody
   for the reserve until a full series of roll calls has failed. That's as long as a series of probes.
 - A replacement is picked by what its picker knows. So one that slept through a verdict may try that
