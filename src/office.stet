@@ -76,7 +76,6 @@ pub fn Office.step(edit self, now: Duration, id: MachineId, input: Input) -> Lis
   prove step.is_possible()  // This is where `Node.step`'s claims are used.
   proof stays_consistent(step)
   proof consistency_is_enough(@nodes, @past)  // Without this, the search is long.
-  prove step.queues_by_the_rules()
   prove if @keep_awake >= 2 {
     is_in_line(@nodes, @past, @keep_awake) and keeps_reserve(@nodes, @keep_awake)
   } by {

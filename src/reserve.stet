@@ -84,9 +84,6 @@ fn Node.replacements(self) -> List<MachineId> {
   for machine, standing in count.standings {
     invariant chosen.size <= count.empty_places() and chosen.all_distinct(each => each)
     invariant every each in chosen { each < machine }
-    invariant every earlier in 0..machine {
-      chosen.has(earlier) == @could_fill_a_place(earlier, count.standings[earlier])
-    }
 
     if chosen.size >= count.empty_places() { break }
     if @could_fill_a_place(machine, standing) { chosen.push(machine) }

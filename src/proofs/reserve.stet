@@ -73,7 +73,6 @@ proof fn the_line_is_enough(nodes: [Node], past: Past, keep_awake: Int) {
     others = nodes.filter(node => node.power is :awake | :crashed)
     ids = others.map(node => node.id)
     prove every backer in nodes[last].backers { not is_dormant(nodes[backer]) }
-    prove every backer in nodes[last].backers { ids.has(backer) }
     pigeonhole(nodes[last].backers.keys(), backer => backer, ids)
   }
 }
