@@ -1,7 +1,9 @@
 # Notes
 
 ## Open questions
-None.
+- Should a press of the sleep button in the middle of a use take effect when that use ends? The
+  ticket doesn't say, and rule 5 forbids a sleep at once. For now it does nothing, and isn't
+  remembered.
 
 ## Rules that must always hold
 1. A watcher never goes to sleep until another machine has accepted all its sleepers, and itself.
@@ -25,6 +27,9 @@ None.
     `reserve` waking at most.
 11. With a reserve of 2 or more, the report lists every stretch in which the office was short, and
     no other.
+12. A press of the sleep button never shortens the wait that follows a later use, request, restart
+    or waking.
+13. The sleep button has no effect on the report of a scenario with no `sleep` line.
 
 ## Other rules that a user would notice
 - A `daily` use that runs past midnight covers the morning of day 1 too, as does one that starts at
@@ -82,4 +87,11 @@ None.
   the first listed checks it and marks it gone. Loss, or `probe_attempts 1`, leaves that to chance.
 - The reserve is judged at the end of each moment. So if one machine comes up just as another
   crashes, that neither starts a stretch nor breaks one.
+- A press only ends the wait, so rules 1 and 9 still hold. The machine finishes its wake attempts
+  and earlier probes, and hands over as usual. If it can't be spared, it stays up until it can.
+- A press makes a machine ask for a successor at once, whatever is left of `handover_retry`, unless
+  it has an offer open.
+- A press comes after any use, outage or resume that starts or ends at that moment. A request that's
+  made at that moment arrives later, so the whole of `idle_after` follows it.
+- A press at `weekdays 24:00` comes at the end of Monday to Friday, so not at the start of day 1.
 - Overlapping uses or outages count once. If a line such as `run` is repeated, the last one counts.
