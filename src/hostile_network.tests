@@ -101,7 +101,13 @@ fn Office.deliver_one(edit self, edit rng: random.Rng) {
   @step(packet.receiver, :packet(packet.sender, packet.message))
 }
 
-fn play(seed: Int, machine_count: Size, has_crashes: Bool, keep_awake: Int = 1) -> Office {
+fn play(
+  seed: Int,
+  machine_count: Size,
+  has_crashes: Bool,
+  keep_awake: Int = 1,
+  has_presses: Bool = false,
+) -> Office {
   rules = Policy { ..brisk, keep_awake }
   var rng = random.new(seed)
   var office = Office {
@@ -111,6 +117,7 @@ fn play(seed: Int, machine_count: Size, has_crashes: Bool, keep_awake: Int = 1) 
 
   for _ in 0..1500 {
     id = rng.below(machine_count)
+    if has_presses and rng.chance(0.1) { office.step(rng.below(machine_count), :sleep_pressed) }
     match rng.below(100) {
       0 => office.step(id, :user_arrived)
       1..=4 => office.step(id, :user_left(office.now + 20s))
@@ -156,6 +163,15 @@ test "the same holds with a reserve, which stays awake" (
 test "runs with a reserve do reach sleeps" {
   offices = List.filled_by(200, seed => play(seed, 3, false, keep_awake: 2))
   expect offices.sum(office => office.sleep_count) > 100
+}
+
+test "the same rules hold whenever sleep buttons are pressed" (
+  seed: Int,
+  machine_count: MachineCount,
+  has_crashes: Bool,
+  reserve: ReserveSize?,
+) {
+  _ = play(seed, machine_count, has_crashes, reserve else 1, has_presses: true)
 }
 
 // From here on nothing is lost or late. Each second, the machines do their tasks, and every new

@@ -18,6 +18,7 @@ pub type Input =
   | request(Request)
   | user_arrived
   | user_left(expected_back: Duration?)
+  | sleep_pressed
   | crash
   | restart
 
@@ -147,8 +148,9 @@ pub fn Node.step(edit self, now: Duration, input: Input) -> List<Action> {
   }
 
   // It stays up for `idle_after` once it's used or restarted, and for `linger` once it's woken.
+  // Only a press that comes during that wait can shorten it.
   claim if @handover is not none and @handover != old @handover { now >= @drowsy_at }
-  claim @drowsy_at >= old @drowsy_at
+  claim @drowsy_at >= old @drowsy_at or input is :sleep_pressed
   claim if (input is :user_left(_) and old @is_in_use)
       or (input is :restart and old @power is :crashed)
       or result.has(:answer(:served)) {
@@ -158,6 +160,24 @@ pub fn Node.step(edit self, now: Duration, input: Input) -> List<Action> {
   claim if @power is :awake
       and (input is :packet(_, :wake(_)) or (input is :tick and old @power is :resuming(_))) {
     @drowsy_at >= now + @policy.linger and @handover is none
+  }
+
+  // A press ends the wait of a machine that's awake and not in use, and leaves no trace on any
+  // other.
+  claim if input is :sleep_pressed {
+    if old @power is :awake and not old @is_in_use {
+      @drowsy_at == min(old @drowsy_at, now) and (@next_seek <= now or @handover is not none)
+    } else {
+      identical(self, old self)
+    }
+  }
+
+  // It's no way round the handover, and it doesn't spoil one that's under way.
+  claim if input is :sleep_pressed {
+    result.is_empty()
+      and @power == old @power
+      and @handover == old @handover
+      and (@handover is none or @next_seek == old @next_seek)
   }
 
   // It finishes its wake attempts before it makes an offer, so a successor needn't start again.
@@ -438,6 +458,10 @@ pub fn Node.step(edit self, now: Duration, input: Input) -> List<Action> {
       @expected_use = expected_back
       []
     }
+    :sleep_pressed => {
+      if @power is :awake and not @is_in_use { @stop_waiting(now) }
+      []
+    }
     :crash => {
       @shut_down(:crashed)
       []
@@ -556,6 +580,12 @@ fn Node.tick(edit self, now: Duration) -> List<Action> {
 fn Node.stay_up_until(edit self, time: Duration) {
   @drowsy_at = max(@drowsy_at, time)
   @saw_spare = false
+}
+
+// An open offer keeps its time for an answer, since asking again would withdraw it.
+fn Node.stop_waiting(edit self, now: Duration) {
+  @drowsy_at = min(@drowsy_at, now)
+  if @handover is none { @next_seek = min(@next_seek, now) }
 }
 
 fn Node.shut_down(edit self, power: Power) {

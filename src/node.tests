@@ -509,3 +509,50 @@ test "a machine stops counting when another finds it silent, under any stamp" {
   _ = ann.step(2s, :packet(1, :awake(7)))
   expect ann.headcount?.counts(1) == true
 }
+
+test "a press starts the handover at once, even just after an earlier one" {
+  var (ann, bob) = sleeper_and_watcher()
+  _ = bob.hear(1h + 1s, 0, ann.step(1h + 1s, :user_arrived))
+  _ = ann.step(1h + 2s, :user_left(none))
+  expect ann.step(1h + 2s, :sleep_pressed) == [] and ann.power == :awake
+
+  hand_over(edit ann, edit bob, 1h + 2s)
+  expect ann.power == :asleep and bob.sleepers() == [0]
+}
+
+test "a press doesn't withdraw an open offer" {
+  var ann = machine(0), bob = busy_machine(1)
+  _ = ann.step(1s, :sleep_pressed)
+  offer = ann.hear(1s, 1, bob.hear(1s, 0, ann.run_due_tasks(1s)))
+  _ = ann.step(2s, :sleep_pressed)
+  expect ann.run_due_tasks(2s) == []
+
+  _ = ann.hear(3s, 1, bob.hear(3s, 0, offer))
+  expect ann.power == :asleep
+}
+
+test "a press doesn't shorten the wait after a later use, request, restart or wake packet" {
+  (inputs, wait) = each<(List<Input>, Duration)>(
+    ([:sleep_pressed, :user_arrived, :user_left(none)], 10m),
+    ([:user_arrived, :sleep_pressed, :user_left(none)], 10m),
+    ([:sleep_pressed, request_for_ann("ssh")], 10m),
+    ([:sleep_pressed, :crash, :restart], 10m),
+    ([:crash, :sleep_pressed, :restart], 10m),
+    ([:sleep_pressed, :packet(1, :wake(:silent))], 1m),
+  )
+
+  var ann = machine(0)
+  for input in inputs { _ = ann.step(1s, input) }
+  expect ann.offer_to(1, 1s + wait - 1us) == []
+  expect ann.offer_to(1, 1s + wait) is [:send(_, :offer(_))]
+}
+
+test "a watcher whose button is pressed finishes its wake attempts first" {
+  var bob = sleeper_and_watcher().1
+  _ = bob.step(2h, :user_left(none))
+  _ = bob.step(2h, request_for_ann("ssh"))
+  _ = bob.run_due_tasks(2h)
+  _ = bob.step(2h, :sleep_pressed)
+  expect wakes_for_ann(bob.run_alone(2h, 2h + 34s)) == 9
+  expect bob.offer_to(2, 2h + 34s) == []
+}
