@@ -11,6 +11,7 @@ pub data Machine {
   services: List<Text>,
   usage: Schedule = Schedule {},
   outages: Schedule = Schedule {},
+  presses: Schedule = Schedule {},  // of its sleep button, as spans with no length
 }
 
 pub data Demand { at: Duration, request: Request }
@@ -36,6 +37,7 @@ fn expected(what: Str, found: Str) -> BadLine {
 table usage(keyword: Str) -> Str {
   "machine" => "machine NAME [SERVICE...]"
   "use"     => "use NAME daily|weekdays|day N HH:MM-HH:MM"
+  "sleep"   => "sleep NAME daily|weekdays|day N HH:MM"
   "down"    => "down NAME day N HH:MM [for DURATION]"
   "request" => "request NAME SERVICE day N HH:MM"
   "run"     => "run DURATION"
@@ -43,7 +45,7 @@ table usage(keyword: Str) -> Str {
   "delay"   => "delay DURATION"
   "seed"    => "seed NUMBER"
   "set"     => "set SETTING VALUE"
-  else      => "machine, use, down, request, run, loss, delay, seed or set"
+  else      => "machine, use, sleep, down, request, run, loss, delay, seed or set"
 }
 
 pub fn parse(text: Str) -> Scenario uses nothing {
@@ -74,9 +76,16 @@ fn Scenario.add_line(edit self, words: [Str]) {
       @add_use(name, :once(Span { start, end: start + length }))
     }
     ["use", name, repeat, hours] => {
-      days = Days.from_name(repeat) else fail expected("daily, weekdays or day N", repeat)
+      days = read_days(repeat)
       (from, length) = read_hours(hours)
       @add_use(name, :repeated(days, from, length))
+    }
+    ["sleep", name, "day", number, clock] => {
+      at = read_clock(clock) + read_day(number)
+      @add_press(name, :once(Span { start: at, end: at }))
+    }
+    ["sleep", name, repeat, clock] => {
+      @add_press(name, :repeated(read_days(repeat), read_clock(clock), 0s))
     }
     ["down", name, "day", number, clock] => {
       @add_outage(name, Span { start: read_time(number, clock), end: none })
@@ -114,6 +123,11 @@ fn Scenario.find(self, name: Str) -> MachineId {
 fn Scenario.add_use(edit self, name: Str, rule: Rule) {
   id = @find(name)
   @machines[id].usage.rules.push(rule)
+}
+
+fn Scenario.add_press(edit self, name: Str, rule: Rule) {
+  id = @find(name)
+  @machines[id].presses.rules.push(rule)
 }
 
 fn Scenario.add_outage(edit self, name: Str, span: Span) {
@@ -156,6 +170,10 @@ fn read_percent(text: Str) -> Percent {
   }
 
   fail expected("a percentage from 0% to 100%", text)
+}
+
+fn read_days(text: Str) -> Days {
+  Days.from_name(text) else fail expected("daily, weekdays or day N", text)
 }
 
 fn read_day(text: Str) -> Duration {

@@ -11,6 +11,9 @@ const every_kind_of_line = """
   machine bob
   use ann weekdays 9:00-17:00
   use ann day 2 22:00-01:00
+  sleep ann weekdays 17:00
+  sleep ann day 2 17:00
+  sleep ann daily 22:30:15
   down bob day 1 12:00 for 1h
   down bob day 2 12:00:30
   request ann ssh day 1 20:00
@@ -23,9 +26,20 @@ test "every kind of line is read" {
     :once(Span { start: 36h + 30s, end: none }),
   ]
 
+  press_rules: List<Rule> = [
+    :repeated(:weekdays, 17h, 0s),
+    :once(Span { start: 41h, end: 41h }),
+    :repeated(:daily, 22h + 30m + 15s, 0s),
+  ]
+
   expect parse(every_kind_of_line) == Scenario {
     machines: [
-      Machine { name: "ann", services: ["ssh", "files"], usage: Schedule { rules: usage_rules } },
+      Machine {
+        name: "ann",
+        services: ["ssh", "files"],
+        usage: Schedule { rules: usage_rules },
+        presses: Schedule { rules: press_rules },
+      },
       Machine { name: "bob", services: [], outages: Schedule { rules: outage_rules } },
     ],
     demands: [Demand { at: 20h, request: Request { machine: 0, service: "ssh" } }],
@@ -60,6 +74,19 @@ test complaint {
   "set keep_awake 0"         => `expected a count of 1 or more, but found "0"`
   "set keep_awake 1.5"       => `expected a count of 1 or more, but found "1.5"`
   "set speed 1"              => "there is no setting named speed"
+}
+
+test "a mistake in a sleep line is refused as in a use line, even if there are several" {
+  start = "{each("ann", "bob")} {each("daily", "weekends", "day", "day 0", "day 2", "day x")}"
+  clock = each("17:00", "24:00", "24:01", "17", "1:00:60")
+  expect complaint("sleep {start} {clock}") == complaint("use {start} {clock}-18:00")
+}
+
+test "a sleep line takes just one time" {
+  line = each("sleep", "sleep ann 17:00", "sleep ann day 1 17:00 for 1h")
+  expect complaint(line) == "expected sleep NAME daily|weekdays|day N HH:MM, but found \"{line}\""
+  expect complaint("sleep ann daily 1:00-2:00")
+    == `expected a time from 00:00 to 24:00, but found "1:00-2:00"`
 }
 
 expect parse("# nothing") fails Invalid { message: "the scenario has no machine" }
