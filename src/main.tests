@@ -56,6 +56,15 @@ test "a mistake in the scenario exits with 1" with scenarios {
   })
 }
 
+test "so does a mistake in a sleep line" with scenarios {
+  with_tool(() => {
+    expect run_command("-", input: "machine ann\nsleep ann weekends 17:00\n") == CommandResult {
+      exit_code: 1,
+      stderr: "asleep-or-gone: line 2: expected daily, weekdays or day N, but found \"weekends\"\n",
+    }
+  })
+}
+
 test "a scenario that isn't UTF-8 exits with 1" with scenarios {
   with_tool(() => {
     scenarios.write_file("latin1", concat(["machine ren", [0xe9]]))

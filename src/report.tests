@@ -636,3 +636,206 @@ test "a sleeper is woken only for the crash that leaves too few" {
 
     """
 }
+
+test "a press at the end of a use saves the whole of idle_after" {
+  text = """
+    delay 1ms
+    set idle_after 1h
+    machine srv
+    use srv daily 00:00-24:00
+    machine ann ssh
+    machine bob
+    sleep ann day 1 01:00
+    use ann day 1 00:00-01:00
+    use bob day 1 00:00-01:00
+    run 4h
+    """
+
+  expect report_of(text) == """
+    3 machines at day 1 04:00:00, with 0% loss and seed 1
+
+    Machine  Really  Presumed  Watcher  Idle hours  Hours slept  Needless wakings
+    srv      awake   awake     -               0.0          0.0                 0
+    ann      asleep  asleep    srv             3.0          3.0                 0
+    bob      asleep  asleep    srv             3.0          2.0                 0
+
+    Sleep gained: 5.0 of 6.0 idle hours (83%)
+    Needless wakings: none
+
+    Unwatched periods: none
+
+    Marked gone: none
+
+    Requests: none
+
+    """
+}
+
+test "presses repeat daily or on weekdays" {
+  text = """
+    delay 1ms
+    set idle_after 2h
+    set check_every 7d
+    machine srv
+    use srv daily 00:00-24:00
+    machine ann ssh
+    use ann daily 09:00-17:00
+    sleep ann daily 18:00
+    sleep ann weekdays 17:00
+    run 8d
+    """
+
+  expect report_of(text) == """
+    2 machines at day 9 00:00:00, with 0% loss and seed 1
+
+    Machine  Really  Presumed  Watcher  Idle hours  Hours slept  Needless wakings
+    srv      awake   awake     -               0.0          0.0                 0
+    ann      asleep  asleep    srv           128.0        124.0                 0
+
+    Sleep gained: 124.0 of 128.0 idle hours (97%)
+    Needless wakings: none
+
+    Unwatched periods: none
+
+    Marked gone: none
+
+    Requests: none
+
+    """
+}
+
+test "sleep lines may be repeated and in any order, and a later request gets its whole wait" {
+  text = """
+    delay 1ms
+    set idle_after 1h
+    machine srv
+    use srv daily 00:00-24:00
+    machine ann ssh
+    sleep ann day 1 01:12
+    sleep ann day 1 00:30
+    sleep ann day 1 01:12
+    request ann ssh day 1 01:00
+    request ann ssh day 1 02:00
+    run 5h
+    """
+
+  expect report_of(text) == """
+    2 machines at day 1 05:00:00, with 0% loss and seed 1
+
+    Machine  Really  Presumed  Watcher  Idle hours  Hours slept  Needless wakings
+    srv      awake   awake     -               0.0          0.0                 0
+    ann      asleep  asleep    srv             5.0          3.3                 0
+
+    Sleep gained: 3.3 of 5.0 idle hours (66%)
+    Needless wakings: none
+
+    Unwatched periods: none
+
+    Marked gone: none
+
+    Requests: 2
+      day 1 01:00:00  ann  ssh  served in 6.0s, after srv answered for it
+      day 1 02:00:00  ann  ssh  served in 6.0s, after srv answered for it
+
+    """
+}
+
+test "a press ends the wait after a routine check" {
+  text = """
+    delay 1ms
+    set linger 1h
+    set check_every 2h
+    machine srv
+    use srv daily 00:00-24:00
+    machine ann ssh
+    sleep ann day 1 02:30:15
+    run 5h
+    """
+
+  expect report_of(text) == """
+    2 machines at day 1 05:00:00, with 0% loss and seed 1
+
+    Machine  Really  Presumed  Watcher  Idle hours  Hours slept  Needless wakings
+    srv      awake   awake     -               0.0          0.0                 0
+    ann      awake   awake     -               5.0          4.0                 2
+
+    Sleep gained: 4.0 of 5.0 idle hours (80%)
+    Needless wakings: 2 (routine check 2)
+
+    Unwatched periods: none
+
+    Marked gone: none
+
+    Requests: none
+
+    """
+}
+
+test "a daily press at 24:00 comes on day 1 too, and one on a sleeping or resuming machine is lost" {
+  text = """
+    delay 1ms
+    set idle_after 1h
+    machine srv
+    use srv daily 00:00-24:00
+    machine ann ssh
+    sleep ann daily 24:00
+    sleep ann day 1 01:30
+    request ann ssh day 1 02:00
+    sleep ann day 1 02:00:02
+    run 5h
+    """
+
+  expect report_of(text) == """
+    2 machines at day 1 05:00:00, with 0% loss and seed 1
+
+    Machine  Really  Presumed  Watcher  Idle hours  Hours slept  Needless wakings
+    srv      awake   awake     -               0.0          0.0                 0
+    ann      asleep  asleep    srv             5.0          4.0                 0
+
+    Sleep gained: 4.0 of 5.0 idle hours (80%)
+    Needless wakings: none
+
+    Unwatched periods: none
+
+    Marked gone: none
+
+    Requests: 1
+      day 1 02:00:00  ann  ssh  served in 6.0s, after srv answered for it
+
+    """
+}
+
+test "a press does nothing during an outage, and works at its very end" {
+  text = """
+    delay 1ms
+    set idle_after 1h
+    machine srv
+    use srv daily 00:00-24:00
+    machine ann ssh
+    machine bob
+    sleep ann day 1 01:45
+    sleep bob day 1 02:00
+    down ann day 1 01:30 for 30m
+    down bob day 1 01:30 for 30m
+    run 4h
+    """
+
+  expect report_of(text) == """
+    3 machines at day 1 04:00:00, with 0% loss and seed 1
+
+    Machine  Really  Presumed  Watcher  Idle hours  Hours slept  Needless wakings
+    srv      awake   awake     -               0.0          0.0                 0
+    ann      asleep  asleep    srv             3.5          1.5                 0
+    bob      asleep  asleep    srv             3.5          2.5                 0
+
+    Sleep gained: 4.0 of 7.0 idle hours (57%)
+    Needless wakings: none
+
+    Unwatched periods: none
+
+    Marked gone: none
+
+    Requests: none
+
+    """
+}

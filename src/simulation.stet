@@ -15,6 +15,8 @@ pub data Outcome { nodes: List<Node>, clients: List<Client>, history: History }
 type Event =
   | usage(MachineId)   // a span in its schedule starts or ends
   | outage(MachineId)  // the same
+  | press_due(MachineId)
+  | press(MachineId)
   | alarm(MachineId)
   | packet(sender: MachineId, Destination, Message)
   | client_turn(client: Size)
@@ -45,6 +47,11 @@ fn Simulation.new(plan: Scenario) -> Simulation {
   for id in 0..count {
     agenda.add(0s, :outage(id))
     agenda.add(0s, :usage(id))
+
+    // A press is over as soon as it starts, so this looks from just before the run.
+    if plan.machines[id].presses.next(-1us) is some(first) {
+      agenda.add(first.start, :press_due(id))
+    }
   }
 
   for index, demand in plan.demands {
@@ -88,6 +95,12 @@ fn Simulation.handle(edit self, event: Event) {
       span = @plan.machines[id].outages.next(@now)
       @step(id, if @follow(span, event) { :crash } else { :restart })
     }
+    :press_due(id) => {
+      // This puts the press behind any use or outage that ends now, which is already on the agenda.
+      @agenda.add(@now, :press(id))
+      if @plan.machines[id].presses.next(@now) is some(next) { @agenda.add(next.start, event) }
+    }
+    :press(id) => @step(id, :sleep_pressed)
     :alarm(id) => if @alarms[id] == @now {
       @alarms[id] = none
       @step(id, :tick)
