@@ -581,8 +581,15 @@ fn reserve_wakings(past: History) -> Int {
 }
 
 // Returns the number of wakings for the reserve.
-fn check_refills(count: Int, keep_awake: Int, crashes: Int, seed: Int) -> Int {
-  (phases, past) = phases_of(office_with_reserve(count, keep_awake, crashes, seed))
+fn check_refills(
+  count: Int,
+  keep_awake: Int,
+  crashes: Int,
+  seed: Int,
+  has_presses: Bool = false,
+) -> Int {
+  plan = office_with_reserve(count, keep_awake, crashes, seed)
+  (phases, past) = phases_of(if has_presses { with_presses(plan) } else { plan })
   expect is_refilled_in_time(phases, min(keep_awake, count))
 
   // A sleeper's crash empties no place, so it's no excuse for a waking.
@@ -680,4 +687,144 @@ test "with no other sleeper left, one that came back unheard is woken in time" {
   [stretch] = past.shortages.stretches else panic("expected one stretch")
   expect stretch.relief == :woke(3) and stretch.end <= 2h + 90s
   expect past.records[3].needless_wakings == [:second_chance]
+}
+
+// Returns each time that a machine fell asleep, rounded down to the minute.
+fn bedtimes(lines: [Str], id: MachineId = 1) -> List<Duration> {
+  phases = phases_of(scenario.parse(lines.join("\n"))).0
+  var times = List<Duration>()
+  for at in 1..phases.size {
+    if phases[at].powers[id] is :asleep and phases[at - 1].powers[id] is not :asleep {
+      times.push(phases[at].start - phases[at].start % 1m)
+    }
+  }
+
+  times
+}
+
+test "a press works from the moment that the last use or outage ends, and is lost before then" {
+  (lines, bedtime) = each(
+    ("sleep desk daily 17:00", 17h),
+    ("sleep desk daily 16:59:59", 17h + 10m),
+    ("sleep desk daily 09:00", 17h + 10m),
+    ("sleep desk daily 17:00\nuse desk day 1 17:00-18:00", 18h + 10m),
+    ("sleep desk daily 17:00\nuse desk day 1 16:00-18:00", 18h + 10m),
+    ("sleep desk daily 18:00\nuse desk day 1 16:00-18:00", 18h),
+    ("sleep desk daily 17:00\ndown desk day 1 16:00 for 1h", 17h),
+    ("sleep desk daily 17:00\ndown desk day 1 17:00 for 1h", 18h + 10m),
+  )
+
+  expect bedtimes([server_and_desk, "set check_every 1d", lines]) == [10m, bedtime]
+}
+
+test "a press at 24:00 is at the end of its day, and only a daily one comes as the run starts" {
+  (time, bedtime) = each(
+    ("daily 00:00", 0s),
+    ("daily 24:00", 0s),
+    ("weekdays 00:00", 0s),
+    ("weekdays 24:00", 24h),
+    ("day 1 00:00", 0s),
+    ("day 1 24:00", 24h),
+    ("day 1000000 24:00", 30h),
+  )
+
+  office = "machine ann\nmachine bob\nset idle_after 30h\nset check_every 2d\nrun 31h"
+  expect bedtimes([office, "sleep bob {time}"]) == [bedtime]
+}
+
+test "a press works at the very end of a resume, and not before" {
+  // The request and the wake packet take 1us each.
+  (resume_time, bedtime) = each(("4999998us", 1h), ("4999999us", 1h + 1m))
+  office = "{server_and_desk}\ndelay 1us\nrun 2h\nset request_attempts 1"
+  events = "request desk ssh day 1 01:00\nsleep desk day 1 01:00:05"
+  expect bedtimes([office, events, "set resume_time {resume_time}"]) == [10m, bedtime]
+}
+
+test "a machine that's pressed as its use ends is expected back for the next one" {
+  lines = [server_and_desk, "sleep desk daily 17:00\ndown desk day 1 17:01"]
+  verdicts = play([lines.join("\n"), "set check_every 1d\nrun 2d"]).history.verdicts
+  expect verdicts.map(verdict => verdict.at) == [24h + 9h + 15m + 35s]
+}
+
+test "the last machine up outlasts its press, and sleeps once another can take over" {
+  office = "machine ann\nmachine bob\nset idle_after 5h\nrun 3h\nuse ann day 1 02:00-03:00"
+  expect bedtimes([office, "sleep ann day 1 00:30\nsleep bob day 1 01:00"]) == [2h]
+}
+
+test "when every button is pressed at once, just the reserve stays up" {
+  keep_awake = each(1, 2, 7, 12)
+  machines = List.filled_by(12, id => "machine pc{id}\nsleep pc{id} daily 00:02").join("\n")
+  outcome = play([machines, "set keep_awake {keep_awake}", "run 5m", "seed {each(1..=3)}"])
+  for each in outcome.nodes { expect (each.power is :awake) == (each.id < keep_awake) }
+  expect outcome.history.gaps == [] and outcome.history.shortages.stretches == []
+}
+
+// Adds presses at random, at the ends of uses and outages, and in the seconds after requests.
+fn with_presses(take plan: Scenario) -> Scenario {
+  var rng = random.stream(plan.seed, -2)
+  for id, edit machine in plan.machines {
+    var times = List.filled_by(rng.below(8), _ => draw_time(edit rng))
+    for rule in machine.usage.rules + machine.outages.rules {
+      if rule is :once(span) and span.end is some(end) { times.push(end) }
+    }
+
+    for demand in plan.demands {
+      if demand.request.machine == id { times.push(demand.at + 1s * rng.below(8)) }
+    }
+
+    for at in times {
+      if rng.chance(0.7) {
+        machine.presses.rules.push(:once(Span { start: at, end: at }))
+      }
+    }
+  }
+
+  plan
+}
+
+type AnyReserve = Int where 1 <= it <= 4
+
+test "with no loss and no crash, presses make nothing go wrong" (
+  count: OfficeSize,
+  keep_awake: AnyReserve,
+  seed: Int,
+) {
+  outcome = run(with_presses(office_with_reserve(count, keep_awake, 0, seed)))
+  past = outcome.history
+  expect past.gaps == [] and past.verdicts == [] and past.shortages.stretches == []
+  expect outcome.clients.all(asker => asker.status is :served(_))
+  expect past.records.all(record => record.needless_wakings == [])
+}
+
+test "repeating presses, or changing their order, changes nothing" (
+  count: OfficeSize,
+  keep_awake: AnyReserve,
+  crashes: CrashCount,
+  seed: Int,
+) {
+  var plan = with_presses(office_with_reserve(count, keep_awake, crashes, seed))
+  plan.loss = 10.0
+  before = run(plan).history.records
+  for edit machine in plan.machines {
+    machine.presses.rules = machine.presses.rules.reversed() + machine.presses.rules
+  }
+
+  expect run(plan).history.records == before
+}
+
+test "presses don't delay a refill of the reserve, or add to its wakings" (
+  count: OfficeSize,
+  keep_awake: ReserveSize,
+  crashes: CrashCount,
+  seed: Int,
+) {
+  _ = check_refills(count, keep_awake, crashes, seed, has_presses: true)
+}
+
+test "with presses too, nobody answers for a machine that's gone for more than two minutes" (
+  count: OfficeSize,
+  seed: Int,
+) {
+  (plan, lost) = office_that_loses_one(count, seed, "")
+  expect (longest_pretense(with_presses(plan), lost) else 0s) <= 2m
 }
