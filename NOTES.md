@@ -94,4 +94,6 @@
 - A press comes after any use, outage or resume that starts or ends at that moment. A request that's
   made at that moment arrives later, so the whole of `idle_after` follows it.
 - A press at `weekdays 24:00` comes at the end of Monday to Friday, so not at the start of day 1.
+- A machine that restarts and is pressed just as it's marked gone may leave its note before the
+  verdict is heard. It's then checked at once, as "thought gone".
 - Overlapping uses or outages count once. If a line such as `run` is repeated, the last one counts.

@@ -828,3 +828,20 @@ test "with presses too, nobody answers for a machine that's gone for more than t
   (plan, lost) = office_that_loses_one(count, seed, "")
   expect (longest_pretense(with_presses(plan), lost) else 0s) <= 2m
 }
+
+test "a verdict that crosses a restart and a press costs one check at most, and hides nobody" {
+  for seed in 0..100 {
+    outcome = play([
+      server_and_desk,
+      "machine spare\nuse spare daily 00:00-24:00\nset request_attempts 1\nrun 1h\nseed {seed}",
+      "down desk day 1 00:20 for 10m35s\nrequest desk ssh day 1 00:30\nsleep desk day 1 00:30:35",
+    ])
+
+    desk = outcome.history.records[1]
+    expect desk.power is :asleep and desk.watchers.size == 1 and outcome.history.gaps == []
+    expect desk.needless_wakings.size <= outcome.history.verdicts.size <= 1
+    for id in [0, 2] {
+      expect outcome.nodes[id].directory.entries[1].state is :asleep(some(_))
+    }
+  }
+}
