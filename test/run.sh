@@ -31,6 +31,17 @@ if tail -n +2 report | cmp -s - other; then
   exit 1
 fi
 
+# With two hours of idle_after, a press as each use ends wins back what the wait would cost.
+echo "set idle_after 2h" >> office
+"$PROGRAM" office > report
+expect_line '^Sleep gained: .* \(8[89]%\)$'
+for id in $(seq 100); do
+  echo "sleep pc$id weekdays $((15 + id % 5)):$((10 + id % 47))"
+done >> office
+
+"$PROGRAM" office > report
+expect_line '^Sleep gained: .* \(9[5-9]%\)$'
+
 # A reserve of 3 among 300 loses its first two machines, and the first sleeper is down as well.
 {
   echo "run 2h"
