@@ -839,3 +839,48 @@ test "a press does nothing during an outage, and works at its very end" {
 
     """
 }
+
+test "all who hear a verdict presume the machine gone, whichever of them spoke to it last" {
+  office = List.filled_by(5, at => "machine m{at + 1}\nuse m{at + 1} weekdays 09:00-17:00")
+  printed = report_of(office.join("\n") + "\ndown m5 day 1 10:04\nrun 10h15m")
+  expect printed.contains("m5       down    gone      -")
+  expect printed.contains("Marked gone: 1\n  day 1 10:05:59  m5  by m1  rightly\n")
+}
+
+test "they do so with a reserve too, as soon as they hear it" {
+  text = """
+    delay 1ms
+    set keep_awake 2
+    machine ann
+    machine bob
+    machine cy
+    use ann daily 00:00-24:00
+    use bob daily 00:00-24:00
+    use cy day 1 00:00-00:02
+    use cy day 1 02:06:40-09:00
+    down ann day 1 03:00:50
+    run 3h2m2s
+    """
+
+  expect report_of(text) == """
+    3 machines at day 1 03:02:02, with 0% loss and seed 1, keeping 2 awake
+
+    Machine  Really  Presumed  Watcher  Idle hours  Hours slept  Needless wakings
+    ann      down    gone      -               0.0          0.0                 0
+    bob      awake   awake     -               0.0          0.0                 0
+    cy       awake   awake     -               2.1          1.9                 0
+
+    Sleep gained: 1.9 of 2.1 idle hours (92%)
+    Needless wakings: none
+
+    Unwatched periods: none
+
+    Short of the reserve: none
+
+    Marked gone: 1
+      day 1 03:01:59  ann  by bob  rightly
+
+    Requests: none
+
+    """
+}
