@@ -845,3 +845,48 @@ test "a verdict that crosses a restart and a press costs one check at most, and 
     }
   }
 }
+
+// Whoever reaches or hears a verdict on a machine that's down mustn't presume it awake again, until
+// it has restarted. Returns how many times one of them had presumed it awake until the verdict.
+fn check_verdicts_are_believed(plan: Scenario) -> Int {
+  var world = Simulation.new(plan), told = Set<(MachineId, MachineId)>(), swayed = 0
+  while world.agenda.next_before(plan.length) is some((at, event)) {
+    if event is :packet(watcher, _, :gone(lost, _)) {
+      for hearer in world.office.nodes {
+        if hearer.power is :awake or hearer.id == watcher {
+          told.add((hearer.id, lost))
+          if world.presumes_awake(hearer.id, lost) { swayed += 1 }
+        }
+      }
+    }
+
+    world.now = at
+    world.handle(event)
+    told.retain(((_, lost)) => world.office.nodes[lost].power is :crashed)
+    for (hearer, lost) in told { expect not world.presumes_awake(hearer, lost) }
+  }
+
+  swayed
+}
+
+fn Simulation.presumes_awake(self, observer: MachineId, machine: MachineId) -> Bool {
+  @office.nodes[observer].directory.entries[machine].state is :awake
+}
+
+test "with no loss, nobody who hears a verdict goes on presuming the missing machine awake" (
+  count: OfficeSize,
+  keep_awake: AnyReserve,
+  crashes: CrashCount,
+  seed: Int,
+) {
+  plan = with_presses(office_with_reserve(count, keep_awake, crashes, seed))
+  _ = check_verdicts_are_believed(plan)
+}
+
+test "that holds in 300 small offices, in many of which a verdict does change a mind" {
+  swayed = List.filled_by(300, seed => {
+    check_verdicts_are_believed(office_with_reserve(4 + seed % 5, 1 + seed % 2, 1 + seed % 7, seed))
+  })
+
+  expect swayed.count(count => count > 0) > 30
+}
