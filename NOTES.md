@@ -30,6 +30,8 @@
 12. A press of the sleep button never shortens the wait that follows a later use, request, restart
     or waking.
 13. The sleep button has no effect on the report of a scenario with no `sleep` line.
+14. With no loss and the default delay, no machine that hears a verdict on one that's still down
+    goes on presuming it awake.
 
 ## Other rules that a user would notice
 - A `daily` use that runs past midnight covers the morning of day 1 too, as does one that starts at
@@ -49,12 +51,14 @@
   If nobody else is up, its random probes are slow at first, and it wakes the sleepers whose notes
   it missed.
 - A sleeper may be adopted under the note from an earlier sleep. That note is handed on like any
-  other, and sets the time of its check. A verdict under it doesn't sway a machine with later news,
-  which adopts the sleeper and checks at once.
+  other, and sets the time of its check.
 - A machine that falls silent without leaving a note is checked at once, and a request for any
   service gets an answer from its finder.
-- Other machines take a watcher's word that a sleeper is gone, unless they watch it themselves.
-  Then they check at once. Hearing that someone watches that same sleep doesn't change their minds.
+- Other machines take a watcher's word that a sleeper is gone, even under an earlier sleep's note.
+  Hearing that someone watches that same sleep doesn't change their minds. But one that watches it
+  too checks at once, and one with news from after the wake attempts began presumes what it did.
+- That news has to be later than what the watcher knew. A machine's own word dates from its arrival,
+  and a note that's passed on from when it was left.
 - A verdict that's passed on later only brings a check forward, and changes nobody's presumption. So
   a machine that slept through one may still adopt the missing machine, and answer for it during one
   series of wake attempts. If that check wakes a sleeper, its reason is "thought gone".

@@ -7,11 +7,16 @@ pub data Entry { stamp: Stamp, state: Presumed }
 
 pub type Directory {
   pub readonly entries: List<Entry>,
+  pub readonly heard_at: List<Duration>,  // when each machine's own latest word arrived
   pub readonly marked_gone_at: Map<MachineId, Duration> = Map(),  // until it's known to be back
 }
+  claim @heard_at.size == @entries.size
 
 pub fn Directory.new(machine_count: Size) -> Directory {
-  Directory { entries: List.filled(machine_count, Entry { stamp: 0, state: :awake }) }
+  Directory {
+    entries: List.filled(machine_count, Entry { stamp: 0, state: :awake }),
+    heard_at: List.filled(machine_count, 0s),
+  }
 }
 
 // Others can only speak of a machine under its last stamp, so they may overrule what's known for
@@ -46,6 +51,23 @@ fn has_slept_since(state: Presumed, time: Duration) -> Bool {
   state is :asleep(some(note)) and note.left_at > time
 }
 
+pub fn Directory.hear_from(edit self, machine: MachineId, stamp: Stamp, now: Duration) {
+  if not @is_stale(machine, stamp) { @heard_at[machine] = now }
+}
+
+// Returns the stamp to record a verdict under. A machine answers each prober under a new stamp, so
+// a later one than the watcher's doesn't show that it outlived the wake attempts. Only a time does.
+pub fn Directory.verdict_stamp(
+  self,
+  machine: MachineId,
+  stamp: Stamp,
+  attempts_began: Duration,
+) -> Stamp {
+  known = @entries[machine]
+  is_back = @heard_at[machine] > attempts_began or has_slept_since(known.state, attempts_began)
+  if is_back { stamp } else { max(stamp, known.stamp) }
+}
+
 // Keeps the latest verdict on each machine, unless that machine has left a note since.
 pub fn Directory.record_absence(edit self, absence: Absence) {
   Absence { machine, marked_at } = absence
@@ -67,8 +89,24 @@ pub fn Directory.is_stale(self, machine: MachineId, stamp: Stamp) -> Bool {
   stamp < @entries[machine].stamp
 }
 
-pub spec fn Directory.has_later_news(self, duty: Duty) -> Bool {
-  @entries.get(duty.machine) is some(entry) and entry.stamp > duty.stamp
+// Says whether there's news of `machine` that's later than both `stamp` and `time`.
+pub spec fn Directory.has_later_news(
+  self,
+  machine: MachineId,
+  stamp: Stamp,
+  time: Duration,
+) -> Bool {
+  @entries.get(machine) is some(entry)
+    and entry.stamp > stamp
+    and (@heard_at[machine] > time or (entry.state is :asleep(some(note)) and note.left_at > time))
+}
+
+// Says whether `entry` is what a verdict on `machine` makes of this directory's.
+pub spec fn Directory.follows_verdict(self, message: Message, machine: Int, entry: Entry) -> Bool {
+  message is :gone(subject, stamp, _)
+    and subject == machine
+    and @entries.get(machine) is some(known)
+    and entry == Entry { stamp: max(stamp, known.stamp), state: :gone }
 }
 
 // What a machine that adopts `machine` takes it to be: asleep, with the note that it left, if any.
@@ -101,7 +139,7 @@ pub spec fn tells(sender: MachineId, message: Message, machine: Int, entry: Entr
   match message {
     :awake(stamp) => machine == sender and entry == Entry { stamp, state: :awake }
     :goodnight(stamp, note) => machine == sender and entry == Entry { stamp, state: :asleep(note) }
-    :gone(subject, stamp) => machine == subject and entry == Entry { stamp, state: :gone }
+    :gone(subject, stamp, _) => machine == subject and entry == Entry { stamp, state: :gone }
     :last_heard(subject, stamp) => machine == subject and entry == Entry { stamp, state: :awake }
     :watching(duties) => describes(duties, machine, entry)
     :offer(offer) => describes(offer.duties, machine, entry)

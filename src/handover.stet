@@ -11,7 +11,7 @@ fn Node.is_drowsy(self, now: Duration) -> Bool {
 // Probes that began after its bedtime don't count, or new ones could keep it up for good.
 fn Node.has_series_to_finish(self) -> Bool {
   @watchlist.watches.any((_, watch) => watch.series.sent > 0)
-    or @probes.any((_, series) => series.planned_start < @drowsy_at)
+    or @probes.any((_, series) => series.start < @drowsy_at)
 }
 
 // Of two drowsy machines, the first in the office stays up for the other.
@@ -122,7 +122,7 @@ fn Node.consider_offer(edit self, now: Duration, sender: MachineId, offer: Offer
   claim every action in result {
     action is :send(_, message)
       and @may_say(message, old self)
-      and message is not :willing(_) | :gone(_, _)
+      and message is not :willing(_) | :gone(_, _, _)
   }
 
   claim result.is_empty() or every duty in offer.duties { @has_inherited(duty) }

@@ -93,7 +93,7 @@ fn History.remove_watcher(
 ) {
   lapse: Lapse = if watcher.power is :crashed {
     :crashed
-  } else if actions.any(action => action is :send(_, :gone(machine, _)) and machine == sleeper) {
+  } else if actions.any(action => action is :send(_, :gone(machine, _, _)) and machine == sleeper) {
     :marked_gone
   } else {
     :gave_way

@@ -33,7 +33,7 @@ test "a gap is put down to what the watcher did, whatever it presumes" {
   var history = History.new(4), watcher = machine(0)
   duty = history.put_to_sleep(1, edit watcher).1
 
-  // This watcher has later news than the note, so its verdict doesn't change its directory.
+  // This watcher has later news than the note, so its verdict isn't under the stamp that it knows.
   watcher = machine(0)
   _ = watcher.step(1h, :packet(1, :awake(duty.stamp + 1)))
   _ = watcher.step(1h, :packet(2, :offer(Offer { stamp: 1, duties: [duty] })))
@@ -44,7 +44,7 @@ test "a gap is put down to what the watcher did, whatever it presumes" {
   }
 
   history.finish(8h)
-  expect watcher.directory.entries[1].state == :awake
+  expect watcher.directory.entries[1].state == :gone
   expect history.gaps.map(gap => gap.lapse) == [:marked_gone]
 }
 

@@ -73,7 +73,7 @@ fn Office.check_wake_attempts(edit self, watcher: MachineId, sleepers: [Sleep], 
     }
   }
 
-  if action is :send(_, :gone(machine, stamp)) {
+  if action is :send(_, :gone(machine, stamp, _)) {
     sleep = Sleep { machine, stamp }
     times = @wake_times[(watcher, sleep)].last_items(3) + [@now]
     expect times.size == 4

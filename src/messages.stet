@@ -48,7 +48,7 @@ pub type Message =
   | accepted(Stamp)
   | goodnight(Stamp, Frozen<Note>)
   | wake(WakeReason)  // the only packet that a sleeping machine hears
-  | gone(MachineId, Stamp)
+  | gone(MachineId, Stamp, attempts_began: Duration)
   | missing(List<Absence>)  // These sleepers of yours were marked gone after they left their notes.
   | probe(MachineId)        // Is anyone answering for this machine?
   | roll_call               // I count too few for the reserve. Who is awake?
@@ -63,3 +63,12 @@ pub data Request { machine: MachineId, service: Text }
 pub type Answer = served | no_such_service | waking
 
 pub type Action = send(Destination, Message) | answer(Answer)
+
+// Says whether the actions tell everyone that the sleep of this duty has ended in a verdict.
+pub spec fn marks_gone(actions: [Action], duty: Duty) -> Bool {
+  any action in actions { is_verdict(action, duty.machine, duty.stamp) }
+}
+
+pub spec fn is_verdict(action: Action, machine: MachineId, stamp: Stamp) -> Bool {
+  action is :send(:everyone, :gone(subject, under, _)) and subject == machine and under == stamp
+}

@@ -5,7 +5,9 @@ part handover, pairs, probing, reserve, waking
 import random
 import ./directory { Directory, Entry, Presumed, describes, entry_for, tells }
 import ./headcount { Headcount, Standing }
-import ./messages { Absence, Action, Duty, MachineId, Message, Note, Offer, Place, Request, Stamp }
+import ./messages {
+  Absence, Action, Duty, MachineId, Message, Note, Offer, Place, Request, Stamp, marks_gone,
+}
 import ./policy { Policy }
 import ./series { Series }
 import ./watchlist { Watchlist, outranks }
@@ -268,10 +270,10 @@ pub fn Node.step(edit self, now: Duration, input: Input) -> List<Action> {
   // While it stays awake, it lets go of a sleeper, or of its rank for one, only on that machine's
   // own later word, or if it's gone, or has a watcher that outranks this one.
   claim if @power is :awake {
-    every machine, watch in (old @watchlist).watches {
+    every _, watch in (old @watchlist).watches {
       @watchlist.covers(watch.duty)
         or is_later_word(input, watch.duty)
-        or result.has(:send(:everyone, :gone(machine, watch.duty.stamp)))
+        or marks_gone(result, watch.duty)
         or (input is :packet(rival, :watching(duties)) and @loses(watch.duty, rival, duties))
     }
   }
@@ -360,7 +362,7 @@ pub fn Node.step(edit self, now: Duration, input: Input) -> List<Action> {
         and @has_new_awake_stamp(old self)
         and entry == Entry { stamp: @stamp, state: :awake })
       or (input is :tick and (old @directory).adoption_entry(machine) == entry)
-      or (entry.state is :gone and result.has(:send(:everyone, :gone(machine, entry.stamp))))
+      or (old self).has_verdict_for(machine, entry, input, result)
   }
 
   // It never goes back to older news, and it believes what a machine says of itself, if that's new.
@@ -379,19 +381,39 @@ pub fn Node.step(edit self, now: Duration, input: Input) -> List<Action> {
   claim every machine in 0..@directory.entries.size {
     entry = @directory.entries[machine]
     if entry.state is :gone and (old @directory).entries.get(machine) != entry {
-      result.has(:send(:everyone, :gone(machine, entry.stamp)))
-        or (input is :packet(_, message) and message == :gone(machine, entry.stamp))
+      (old self).has_verdict_for(machine, entry, input, result)
     }
+  }
+
+  // It takes a watcher's word, unless it watches that machine too, or has news of it from after the
+  // wake attempts began. Then it presumes what it did before.
+  claim if old @power is :awake and input is :packet(_, :gone(machine, stamp, began)) {
+    if (old self).believes_verdict(machine, stamp, began) {
+      @directory.entries[machine].state is :gone
+    } else {
+      @directory.entries.get(machine) == (old @directory).entries.get(machine)
+    }
+  }
+
+  // A machine's own word is dated by its arrival, unless a later one came first. No other counts.
+  claim every machine, heard_at in @directory.heard_at {
+    is_heard = old @power is :awake
+      and input is :packet(sender, :awake(stamp) | :goodnight(stamp, _))
+      and sender == machine
+      and stamp >= (old @directory).entries[machine].stamp
+    heard_at == if is_heard { now } else { (old @directory).heard_at[machine] }
   }
 
   // It says so only when every wake attempt has been counted, and the last has had its time.
   claim every action in result {
-    if action is :send(_, :gone(machine, stamp)) {
+    if action is :send(_, :gone(machine, stamp, began)) {
       (old @watchlist).watches.get(machine) is some(watch)
         and watch.duty.stamp == stamp
         and watch.series.sent >= @policy.wake_attempts
         and now >= watch.series.due
-        and (@directory.entries[machine].state is :gone or @directory.has_later_news(watch.duty))
+        and began == watch.series.start
+        and (@directory.entries[machine].state is :gone
+          or @directory.has_later_news(machine, stamp, began))
     }
   }
 
@@ -403,6 +425,8 @@ pub fn Node.step(edit self, now: Duration, input: Input) -> List<Action> {
         and (watch.series == before.series
           or (watch.series.sent == before.series.sent + 1
             and now >= before.series.due
+            and watch.series.start
+              == (if watch.series.sent == 1 { now } else { before.series.start })
             and (watch.series.due == now + @policy.reply_wait
               or watch.series.sent == @policy.wake_attempts)
             and result.has(:send(:machine(machine), :wake(watch.reason))))))
@@ -479,8 +503,8 @@ fn Node.receive(edit self, now: Duration, sender: MachineId, message: Message) -
   proved require @power is :awake
 
   match message {
-    :awake(stamp) => @learn(sender, stamp, :awake)
-    :goodnight(stamp, note) => @learn(sender, stamp, :asleep(note))
+    :awake(stamp) => @hear_from(now, sender, stamp, :awake)
+    :goodnight(stamp, note) => @hear_from(now, sender, stamp, :asleep(note))
     :watching(duties) => return @hear_watcher(sender, duties)
     :seeking(place) => if @would_relieve(sender, now) { return @agree_to_stay_up(sender, place) }
     :willing(place) => if place == @place { return @hear_backer(now, sender) }
@@ -490,7 +514,7 @@ fn Node.receive(edit self, now: Duration, sender: MachineId, message: Message) -
       @stay_up_until(now + @policy.linger)
       return @reply_awake(sender)
     }
-    :gone(machine, stamp) => @hear_gone(now, machine, stamp)
+    :gone(machine, stamp, began) => @hear_gone(now, machine, stamp, began)
     :missing(absences) => @note_absences(absences)
     :probe(machine) => return @answer_probe(sender, machine)
     :roll_call => return @answer_roll_call(sender)
@@ -641,7 +665,7 @@ pub spec fn Node.may_say(self, message: Message, before: Node) -> Bool {
           @watchlist.holds(duty) or duty == Duty { machine: @id, stamp: @stamp, note: open.note }
         }
     }
-    :gone(machine, _) => not @watchlist.watches.has(machine)
+    :gone(machine, _, _) => not @watchlist.watches.has(machine)
     :last_heard(machine, stamp) => @directory.entries.get(machine) == Entry { stamp, state: :awake }
     :seeking(_) | :willing(_) | :accepted(_) | :wake(_) | :missing(_) | :probe(_) | :roll_call =>
       @power is :awake
@@ -656,6 +680,11 @@ spec fn Node.announces_every_sleeper(self, actions: [Action]) -> Bool {
     })
 }
 
+fn Node.hear_from(edit self, now: Duration, sender: MachineId, stamp: Stamp, state: Presumed) {
+  @directory.hear_from(sender, stamp, now)
+  @learn(sender, stamp, state)
+}
+
 fn Node.learn(edit self, machine: MachineId, stamp: Stamp, state: Presumed) {
   if machine == @id { return }
   @directory.record(machine, stamp, state)
@@ -668,6 +697,21 @@ fn Node.learn(edit self, machine: MachineId, stamp: Stamp, state: Presumed) {
   }
 
   @probes.swap_remove(machine)
+}
+
+// Says whether `entry` comes of a verdict that this machine hears in `input`, or gives in
+// `actions`.
+spec fn Node.has_verdict_for(
+  self,
+  machine: Int,
+  entry: Entry,
+  input: Input,
+  actions: [Action],
+) -> Bool {
+  (input is :packet(_, heard) and @directory.follows_verdict(heard, machine, entry))
+    or any action in actions {
+      action is :send(:everyone, said) and @directory.follows_verdict(said, machine, entry)
+    }
 }
 
 // Says whether the input is the duty's own machine, saying that it has woken or slept again since.

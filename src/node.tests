@@ -196,7 +196,7 @@ test "a sleeper that only the last attempt reaches has time to resume" {
 
 test "a watcher doesn't give up on another's word" {
   var (ann, bob) = sleeper_and_watcher()
-  _ = bob.step(2h, :packet(2, :gone(0, ann.stamp)))
+  _ = bob.step(2h, :packet(2, :gone(0, ann.stamp, 2h - 35s)))
   expect bob.sleepers() == [0] and bob.presumes(0) is :asleep(_)
 }
 
@@ -277,7 +277,7 @@ fn sleeper_and_adopter() -> (Node, Node) {
 test "an adopter that's told of a verdict makes every wake attempt itself, under any stamp" {
   var (ann, cy) = sleeper_and_adopter()
   var bob = busy_machine(1)
-  _ = bob.step(90m, :packet(2, :gone(0, ann.stamp + each(-1, 0, 1))))
+  _ = bob.step(90m, :packet(2, :gone(0, ann.stamp + each(-1, 0, 1), 89m)))
   _ = cy.hear(2h, 1, bob.hear(2h, 2, cy.step(2h, :user_arrived)))
   expect wakes_for_ann(cy.run_alone(2h, 2h + 34s)) == 10 and cy.presumes(0) is :asleep(_)
 
@@ -287,7 +287,8 @@ test "an adopter that's told of a verdict makes every wake attempt itself, under
 
 test "a wrong verdict that reaches a watcher is undone by its check" {
   var (ann, cy) = sleeper_and_adopter()
-  news = each<Message>(:gone(0, ann.stamp), :missing([Absence { machine: 0, marked_at: 90m }]))
+  news =
+    each<Message>(:gone(0, ann.stamp, 2h - 35s), :missing([Absence { machine: 0, marked_at: 90m }]))
   _ = cy.step(2h, :packet(1, news))
   _ = ann.hear(2h, 2, cy.run_due_tasks(2h))
   _ = cy.hear(2h + 5s, 0, ann.run_due_tasks(2h + 5s))
@@ -298,7 +299,7 @@ test "a wrong verdict that reaches a watcher is undone by its check" {
 test "a verdict from before a sleeper's note doesn't wake it, and isn't kept" {
   var (ann, bob) = sleeper_and_watcher()
   var cy = busy_machine(2)
-  _ = cy.step(30m, :packet(1, :gone(0, 0)))
+  _ = cy.step(30m, :packet(1, :gone(0, 0, 29m)))
   if each(true, false) {
     expect cy.hear(2h, 1, bob.step(2h, :user_arrived)) == []
     expect cy.presumes(0) is :asleep(_) and cy.directory.absences() == []
@@ -445,7 +446,7 @@ test "agreements add up over the tries, unless their giver falls silent or the a
   var ann = one_of_five(0)
   _ = ann.seek_successor(1h)
   _ = ann.offer_to(1, 1h)
-  inputs = each<List<Input>>([], [:packet(3, :gone(1, 0))], [:user_arrived, :user_left(none)])
+  inputs = each<List<Input>>([], [:packet(3, :gone(1, 0, 59m))], [:user_arrived, :user_left(none)])
   for input in inputs { _ = ann.step(1h, input) }
 
   _ = ann.seek_successor(2h)
@@ -555,4 +556,42 @@ test "a watcher whose button is pressed finishes its wake attempts first" {
   _ = bob.step(2h, :sleep_pressed)
   expect wakes_for_ann(bob.run_alone(2h, 2h + 34s)) == 9
   expect bob.offer_to(2, 2h + 34s) == []
+}
+
+fn note_from(left_at: Duration) -> Frozen<Note> {
+  Frozen.of(Note { services: [], left_at, wakes_at: none })
+}
+
+fn watching_ann(stamp: Stamp, note: Frozen<Note>?) -> Message {
+  :watching([Duty { machine: 0, stamp, note }])
+}
+
+test "only news from after the wake attempts began outweighs a verdict under an earlier stamp" {
+  (at, news, is_believed) = each<(Duration, Input, Bool)>(
+    (2h, :packet(0, :awake(5)), true),
+    (2h + 1us, :packet(0, :awake(5)), false),
+    (2h, :packet(0, :goodnight(5, note_from(2h - 1s))), true),
+    (2h + 1us, :packet(0, :goodnight(5, note_from(2h - 1s))), false),
+    (2h + 1s, :packet(1, watching_ann(5, note_from(2h))), true),
+    (2h + 1s, :packet(1, watching_ann(5, note_from(2h + 1us))), false),
+    (2h + 1s, :packet(1, watching_ann(5, none)), true),
+    (2h + 1s, :packet(1, :last_heard(0, 5)), true),
+    (2h + 1s, :packet(0, :awake(3)), true),
+  )
+
+  var cy = Node.new(2, 3, [], Policy { keep_awake: each(1, 2) }, seed: 1)
+  _ = cy.step(1h, :packet(0, :awake(4)))
+  _ = cy.step(at, news)
+  before = cy.presumes(0)
+  _ = cy.step(each(2h + 35s, 5h), :packet(1, :gone(0, 2, 2h)))
+  expect cy.presumes(0) == if is_believed { :gone } else { before }
+
+  _ = cy.step(5h, :packet(0, :awake(6)))
+  expect cy.presumes(0) == :awake
+}
+
+test "a verdict says when the first wake attempt was sent, however late that was" {
+  var (ann, bob) = sleeper_and_watcher()
+  _ = bob.run_due_tasks(8h)
+  expect bob.run_alone(9h, 10h).has(:send(:everyone, :gone(0, ann.stamp, 8h)))
 }

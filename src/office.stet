@@ -3,7 +3,9 @@
 part proofs/office, proofs/reserve
 
 import ./directory { Entry, entry_for, tells }
-import ./messages { Action, Destination, Duty, MachineId, Message, Note, Stamp }
+import ./messages {
+  Action, Destination, Duty, MachineId, Message, Note, Stamp, is_verdict, marks_gone,
+}
 import ./node { Input, Node, accepts, is_later_word }
 import ./policy { Policy }
 import ./watchlist { Watchlist }
@@ -128,8 +130,7 @@ spec fn Past.after(self, before: Node, input: Input, node: Node, actions: [Actio
 
 // Says whether this sleep was marked gone, or a machine crashed while watching over it.
 spec fn Past.excuses(self, machine: MachineId, stamp: Stamp) -> Bool {
-  any each in @sent { each.action == :send(:everyone, :gone(machine, stamp)) }
-    or any list in @lost {
-      list.watches.get(machine) is some(watch) and watch.duty.stamp == stamp
-    }
+  any each in @sent { is_verdict(each.action, machine, stamp) } or any list in @lost {
+    list.watches.get(machine) is some(watch) and watch.duty.stamp == stamp
+  }
 }

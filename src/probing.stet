@@ -35,7 +35,7 @@ fn Node.try_probing(edit self, now: Duration, target: MachineId) -> List<Action>
   claim every action in result {
     action is :send(_, message)
       and @may_say(message, old self)
-      and message is not :willing(_) | :gone(_, _)
+      and message is not :willing(_) | :gone(_, _, _)
   }
 
   match @probes[target].advance(now, @policy.probe_attempts, @policy.reply_wait) {

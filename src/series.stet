@@ -2,7 +2,7 @@
 import ./policy { Attempts, Interval }
 
 pub type Series {
-  pub readonly planned_start: Duration,
+  pub readonly start: Duration,  // when the first attempt was sent, or until then, its planned time
   pub readonly sent: Int,
   pub readonly due: Duration,  // when to send the next attempt, or to give up on the last one
 }
@@ -10,9 +10,7 @@ pub type Series {
 
 pub type Progress = wait | send | failed
 
-pub fn Series.starting_at(start: Duration) -> Series {
-  Series { planned_start: start, sent: 0, due: start }
-}
+pub fn Series.starting_at(start: Duration) -> Series { Series { start, sent: 0, due: start } }
 
 pub fn Series.advance(
   edit self,
@@ -24,7 +22,9 @@ pub fn Series.advance(
   claim (result == :failed) == (old @sent >= attempts and now >= old @due)
   claim (result == :wait) == (now < old @due)
   claim if result == :send {
-    @sent == old @sent + 1 and @due == now + reply_wait
+    @sent == old @sent + 1
+      and @due == now + reply_wait
+      and @start == if @sent == 1 { now } else { old @start }
   } else {
     self == old self
   }
@@ -32,6 +32,7 @@ pub fn Series.advance(
   if now < @due { return :wait }
   if @sent >= attempts { return :failed }
 
+  if @sent == 0 { @start = now }
   @sent += 1
   @due = now + reply_wait
   :send

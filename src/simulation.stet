@@ -170,7 +170,7 @@ fn Simulation.step(edit self, id: MachineId, input: Input, asker: Size? = none) 
   }
 
   for action in take actions {
-    if action is :send(_, :gone(machine, _)) {
+    if action is :send(_, :gone(machine, _, _)) {
       @history.add_verdict(@now, id, @office.nodes[machine])
     }
 

@@ -851,7 +851,7 @@ test "a verdict that crosses a restart and a press costs one check at most, and 
 fn check_verdicts_are_believed(plan: Scenario) -> Int {
   var world = Simulation.new(plan), told = Set<(MachineId, MachineId)>(), swayed = 0
   while world.agenda.next_before(plan.length) is some((at, event)) {
-    if event is :packet(watcher, _, :gone(lost, _)) {
+    if event is :packet(watcher, _, :gone(lost, _, _)) {
       for hearer in world.office.nodes {
         if hearer.power is :awake or hearer.id == watcher {
           told.add((hearer.id, lost))
@@ -885,7 +885,9 @@ test "with no loss, nobody who hears a verdict goes on presuming the missing mac
 
 test "that holds in 300 small offices, in many of which a verdict does change a mind" {
   swayed = List.filled_by(300, seed => {
-    check_verdicts_are_believed(office_with_reserve(4 + seed % 5, 1 + seed % 2, 1 + seed % 7, seed))
+    var plan = office_with_reserve(4 + seed % 5, 1 + seed % 2, 1 + seed % 7, seed)
+    if seed % 3 > 0 { plan.policy.idle_after = 1h }  // More are then awake to hear it.
+    check_verdicts_are_believed(plan)
   })
 
   expect swayed.count(count => count > 0) > 30

@@ -24,31 +24,44 @@ fn Node.serve(edit self, now: Duration, service: Str) -> List<Action> {
 fn Node.try_waking(edit self, now: Duration, machine: MachineId) -> List<Action> {
   stamp = @watchlist.watches[machine].duty.stamp
   reason = @watchlist.watches[machine].reason
+  began = @watchlist.watches[machine].series.start
   match @watchlist.try_waking(machine, now, @policy) {
     :wait => []
     :send => [:send(:machine(machine), :wake(reason))]
     :failed => {
-      @directory.record(machine, stamp, :gone)
+      @directory.record(machine, @directory.verdict_stamp(machine, stamp, began), :gone)
       @directory.record_absence(Absence { machine, marked_at: now })
       if edit @headcount is some(count) { count.set(machine, :silent) }
-      [:send(:everyone, :gone(machine, stamp))]
+      [:send(:everyone, :gone(machine, stamp, began))]
     }
   }
 }
 
 // A watcher takes nobody's word that its own sleeper is gone, since the fault may be in the other
 // machine's link. It checks for itself.
-fn Node.hear_gone(edit self, now: Duration, machine: MachineId, stamp: Stamp) {
+fn Node.hear_gone(edit self, now: Duration, machine: MachineId, stamp: Stamp, began: Duration) {
   claim @watchlist.has_only_hastened(old @watchlist)
   claim @directory.entries.size == old @directory.entries.size
   claim every other, entry in @directory.entries {
     before = (old @directory).entries[other]
-    entry == before
-      or (other == machine and entry == Entry { stamp, state: :gone } and stamp >= before.stamp)
+    if other == machine and (old self).believes_verdict(machine, stamp, began) {
+      entry == Entry { stamp: max(stamp, before.stamp), state: :gone }
+    } else {
+      entry == before
+    }
   }
 
-  if not @watchlist.watches.has(machine) { @learn(machine, stamp, :gone) }
+  if not @watchlist.watches.has(machine) {
+    @learn(machine, @directory.verdict_stamp(machine, stamp, began), :gone)
+  }
+
   @note_absences([Absence { machine, marked_at: now }])
+}
+
+spec fn Node.believes_verdict(self, machine: MachineId, stamp: Stamp, began: Duration) -> Bool {
+  machine != @id
+    and not @watchlist.watches.has(machine)
+    and not @directory.has_later_news(machine, stamp, began)
 }
 
 fn Node.note_absences(edit self, absences: [Absence]) {

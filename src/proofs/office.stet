@@ -38,7 +38,7 @@ spec fn is_sound(nodes: [Node], past: Past, sender: MachineId, action: Action) -
   sender < nodes.size and match message {
     :awake(stamp) => is_true(nodes, past, sender, Entry { stamp, state: :awake })
     :goodnight(stamp, note) => is_true(nodes, past, sender, Entry { stamp, state: :asleep(note) })
-    :gone(machine, stamp) => is_true(nodes, past, machine, Entry { stamp, state: :gone })
+    :gone(machine, stamp, _) => is_true(nodes, past, machine, Entry { stamp, state: :gone })
     :last_heard(machine, stamp) => is_true(nodes, past, machine, Entry { stamp, state: :awake })
     :watching(duties) => every duty in duties {
       is_true(nodes, past, duty.machine, entry_for(duty)) and is_kept(nodes, past, duty, sender)
@@ -152,17 +152,17 @@ spec fn Step.may_send(self, to: Destination, message: Message) -> Bool {
         and @node.stamp > @before.stamp
         and every duty in offer.duties { @node.has_inherited(duty) }
     }
-    :gone(machine, stamp) =>
+    :gone(machine, stamp, _) =>
       @before.watchlist.watches.get(machine) is some(watch) and watch.duty.stamp == stamp
     else => true
   }
 }
 
 spec fn Step.keeps_sleepers_by_the_rules(self) -> Bool {
-  @input is :crash or @is_relieved() or every machine, watch in @before.watchlist.watches {
+  @input is :crash or @is_relieved() or every _, watch in @before.watchlist.watches {
     @node.watchlist.covers(watch.duty)
       or is_later_word(@input, watch.duty)
-      or @actions.has(:send(:everyone, :gone(machine, watch.duty.stamp)))
+      or marks_gone(@actions, watch.duty)
       or (@input is :packet(rival, :watching(duties)) and @node.loses(watch.duty, rival, duties))
   }
 }
@@ -174,6 +174,7 @@ spec fn Step.may_presume(self, machine: MachineId, entry: Entry) -> Bool {
       and @node.has_new_awake_stamp(@before)
       and entry == Entry { stamp: @node.stamp, state: :awake })
     or @before.directory.adoption_entry(machine) == entry
+    or (entry.state is :gone and @before.directory.entries.get(machine)?.stamp == entry.stamp)
     or (@before.watchlist.watches.get(machine) is some(watch)
       and (entry == entry_for(watch.duty)
         or entry == Entry { stamp: watch.duty.stamp, state: :gone }))
