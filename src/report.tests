@@ -884,3 +884,83 @@ test "they do so with a reserve too, as soon as they hear it" {
 
     """
 }
+
+test "a machine that dies awake is soon marked gone, though a neighbor has its earlier note" {
+  text = """
+    machine srv
+    machine ann ssh
+    machine bob
+    use srv daily 00:00-24:00
+    use bob day 1 00:00-00:20
+    use bob day 1 01:02-12:00
+    request ann ssh day 1 01:00
+    down ann day 1 01:02
+    seed {each(1..=8)}
+    run 7h
+    """
+
+  printed = report_of(text)
+  expect printed.contains("ann      down    gone      -")
+  [verdict] = printed.lines().filter(line => line.ends_with("rightly")) else panic("expected one")
+  expect verdict.starts_with("  day 1 01:0") and verdict.ends_with("  ann  by srv  rightly")
+}
+
+test "it's found as soon as if nobody had answered, even by one that has slept since" {
+  text = """
+    delay 1ms
+    set probe_every 50ms
+    machine ann ssh
+    machine bob
+    machine cy
+    use bob day 1 00:00-00:20
+    use cy day 1 00:00-01:00
+    request ann ssh day 1 01:08
+    down ann day 1 01:24
+    use bob day 1 02:00-09:00
+    use cy day 1 02:00:10-09:00
+    run 2h30m
+    """
+
+  expect report_of(text) == """
+    3 machines at day 1 02:30:00, with 0% loss and seed 1
+
+    Machine  Really  Presumed  Watcher  Idle hours  Hours slept  Needless wakings
+    ann      down    gone      -               1.4          1.0                 0
+    bob      awake   awake     -               1.7          1.5                 0
+    cy       awake   awake     -               1.0          0.8                 0
+
+    Sleep gained: 3.3 of 4.1 idle hours (81%)
+    Needless wakings: none
+
+    Unwatched periods: 2
+      day 1 01:24:00  bob  for 0:36:00  after ann crashed  until it woke
+      day 1 01:24:00  cy   for 0:36:10  after ann crashed  until it woke
+
+    Marked gone: 1
+      day 1 02:01:09  ann  by cy  rightly
+
+    Requests: 1
+      day 1 01:08:00  ann  ssh  served in 6.0s, after cy answered for it
+
+    """
+}
+
+test "so it is by one that's handed the earlier note" {
+  text = """
+    delay 1ms
+    set probe_every 50ms
+    machine ann ssh
+    machine bob
+    machine cy
+    use bob day 1 00:00-00:20
+    use cy day 1 00:00-01:00
+    request ann ssh day 1 01:08
+    down ann day 1 01:24
+    use bob day 1 02:00-02:00:25
+    sleep bob day 1 02:00:25
+    use cy day 1 02:00:10-09:00
+    run 2h30m
+    """
+
+  expect report_of(text).contains("Marked gone: 1\n  day 1 02:01:09  ann  by cy  rightly\n")
+}
