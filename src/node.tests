@@ -595,3 +595,50 @@ test "a verdict says when the first wake attempt was sent, however late that was
   _ = bob.run_due_tasks(8h)
   expect bob.run_alone(9h, 10h).has(:send(:everyone, :gone(0, ann.stamp, 8h)))
 }
+
+// Returns what ann's neighbor cy sends in its first hour about her, and when.
+fn doings_about_ann(take cy: Node, news: [(Duration, Input)]) -> List<(Duration, Message)> {
+  var doings = List<(Duration, Message)>()
+  for second in 1..3600 {
+    now = 1s * second
+    _ = cy.step(now, :packet(1, :awake(second)))
+    for (at, input) in news {
+      if at == now { _ = cy.step(now, input) }
+    }
+
+    for action in cy.run_due_tasks(now) {
+      if action is :send(_, message) and message is :probe(0) | :gone(0, _, _) {
+        doings.push((now, message))
+      }
+    }
+  }
+
+  doings
+}
+
+test "an earlier note changes nothing in the search for a machine that was last heard awake" (
+  seed: Int,
+  answers: List<(u8, Bool)>,
+  was_found_silent: Bool,
+) {
+  var cy = Node.new(2, 3, [], Policy { probe_every: 20s }, seed)
+  _ = cy.step(0s, :user_arrived)
+  _ = cy.step(0s, :packet(0, :awake(5)))
+  if was_found_silent { _ = cy.step(0s, :packet(1, watching_ann(5, none))) }
+
+  // bob answers for her, or hands her over, before any verdict.
+  duties: List<Duty> = [Duty { machine: 0, stamp: 3, note: note_from(0s) }]
+  news = answers.map(((second, is_offer)) => {
+    message: Message = if is_offer {
+      :offer(Offer { stamp: 99, duties })
+    } else {
+      :watching(duties)
+    }
+
+    (1s * (Int(second) % 78), Input.packet(1, message))
+  })
+
+  unanswered = doings_about_ann(cy, [])
+  expect unanswered.any(doing => doing.1 is :gone(_, _, _))
+  expect doings_about_ann(cy, news) == unanswered
+}

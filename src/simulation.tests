@@ -892,3 +892,65 @@ test "that holds in 300 small offices, in many of which a verdict does change a 
 
   expect swayed.count(count => count > 0) > 30
 }
+
+// Returns the longest that any machine stayed awake without marking gone a neighbor that was down,
+// and that had left no note since it was last heard to be awake.
+fn longest_oversight(plan: Scenario) -> Duration {
+  var world = Simulation.new(plan), since = Map<(MachineId, MachineId), Duration>(), longest = 0s
+  var next_look = 0s
+  while world.agenda.next_before(plan.length) is some((at, event)) {
+    world.now = at
+    world.handle(event)
+    if at < next_look { continue }
+
+    next_look = at + 5s
+    for observer in world.office.nodes {
+      for lost, entry in observer.directory.entries {
+        if observer.power is :awake
+            and world.office.nodes[lost].power is :crashed
+            and entry.state is :awake | :asleep(none) {
+          longest = max(longest, at - since.get_or_insert((observer.id, lost), at))
+        } else {
+          since.swap_remove((observer.id, lost))
+        }
+      }
+    }
+  }
+
+  longest
+}
+
+// Two hours of short uses, so that machines hold each other's old notes and keep handing them on.
+// A crash comes during a use, and probes are so frequent that a miss is out of the question.
+fn office_with_old_notes(count: Int, keep_awake: Int, seed: Int) -> Scenario {
+  var rng = random.new(seed), lines = List.filled_by(count, id => "machine pc{id}")
+  lines += ["run 2h", "seed {seed}", "set keep_awake {keep_awake}"]
+  lines += ["set idle_after 10s", "set probe_every 2s"]
+  for _ in 0..6 * count {
+    (id, start) = (rng.below(count), 10s * rng.below(600))
+    length = if rng.chance(0.2) { 8m } else { 1s * (1 + rng.below(60)) }
+    lines.push("use pc{id} day 1 {format_length(start)}-{format_length(start + length)}")
+    if rng.chance(0.15) {
+      lines.push("down pc{id} day 1 {format_length(start + 1s)} for 40m")
+    }
+  }
+
+  scenario.parse(lines.join("\n"))
+}
+
+type SmallOffice = Int where 3 <= it <= 6
+
+test "with no loss, a machine that dies awake is soon marked gone by any neighbor that knew" (
+  count: SmallOffice,
+  keep_awake: AnyReserve,
+  seed: Int,
+) {
+  expect longest_oversight(office_with_old_notes(count, keep_awake, seed)) <= 5m
+}
+
+test "that holds in 200 small offices" {
+  waits =
+    List.filled_by(200, seed => longest_oversight(office_with_old_notes(3 + seed % 4, 1, seed)))
+  expect waits.count(wait => wait > 0s) > 150
+  expect waits.count(wait => wait > 5m) == 0
+}
