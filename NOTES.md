@@ -32,6 +32,8 @@
 13. The sleep button has no effect on the report of a scenario with no `sleep` line.
 14. With no loss and the default delay, no machine that hears a verdict on one that's still down
     goes on presuming it awake.
+15. A note from an earlier sleep never hides a silent machine from a neighbor that last heard it was
+    awake.
 
 ## Other rules that a user would notice
 - A `daily` use that runs past midnight covers the morning of day 1 too, as does one that starts at
@@ -51,7 +53,10 @@
   If nobody else is up, its random probes are slow at first, and it wakes the sleepers whose notes
   it missed.
 - A sleeper may be adopted under the note from an earlier sleep. That note is handed on like any
-  other, and sets the time of its check.
+  other, and sets the time of its check. Adopting a sleeper under its latest note doesn't wake it.
+- A machine that last heard a neighbor was awake probes for it as if nobody held an earlier note,
+  even if it's handed that note itself. So the neighbor is found at the pace of that machine's
+  random probes, and is woken as "fell silent" if it's really asleep under a note that was missed.
 - A machine that falls silent without leaving a note is checked at once, and a request for any
   service gets an answer from its finder.
 - Other machines take a watcher's word that a sleeper is gone, even under an earlier sleep's note.

@@ -89,6 +89,23 @@ pub fn Directory.is_stale(self, machine: MachineId, stamp: Stamp) -> Bool {
   stamp < @entries[machine].stamp
 }
 
+// Says whether the news is a note from before the machine was last heard to be awake. That doesn't
+// explain its silence, so it's no answer to a probe, whoever holds it.
+pub fn Directory.is_earlier_note(self, machine: MachineId, stamp: Stamp, news: Presumed) -> Bool {
+  news is :asleep(some(_))
+    and @is_stale(machine, stamp)
+    and @entries[machine].state is :awake | :asleep(none)
+}
+
+// Says whether `machine` was last heard to be awake, and the duties have only earlier notes of it.
+pub spec fn Directory.knows_better(self, machine: MachineId, duties: [Duty]) -> Bool {
+  @entries.get(machine) is some(entry)
+    and entry.state is :awake | :asleep(none)
+    and every duty in duties {
+      duty.machine != machine or (duty.note is not none and duty.stamp < entry.stamp)
+    }
+}
+
 // Says whether there's news of `machine` that's later than both `stamp` and `time`.
 pub spec fn Directory.has_later_news(
   self,

@@ -127,6 +127,7 @@ fn Node.consider_offer(edit self, now: Duration, sender: MachineId, offer: Offer
 
   claim result.is_empty() or every duty in offer.duties { @has_inherited(duty) }
   claim every _, watch in (old @watchlist).watches { @watchlist.covers(watch.duty) }
+  claim @is_not_put_off(old self, offer.duties)
 
   is_withdrawn = @directory.is_stale(sender, offer.stamp)
   if is_withdrawn or not @would_relieve(sender, now) { return [] }
@@ -136,6 +137,7 @@ fn Node.consider_offer(edit self, now: Duration, sender: MachineId, offer: Offer
     invariant @watchlist.has_no_attempt_since(old @watchlist)
     invariant every _, watch in (old @watchlist).watches { @watchlist.covers(watch.duty) }
     invariant @directory.has_only_learned(old @directory, offer.duties)
+    invariant @is_not_put_off(old self, offer.duties)
     invariant every machine, watch in @watchlist.watches {
       (old @watchlist).has_note_of(watch.duty)
         or describes(offer.duties, machine, entry_for(watch.duty))
@@ -167,7 +169,7 @@ fn Node.inherit(edit self, duty: Duty) {
 
   if duty.machine == @id { return }
   @directory.record(duty.machine, duty.stamp, :asleep(duty.note))
-  @probes.swap_remove(duty.machine)
+  @end_probe(duty.machine, duty.stamp, :asleep(duty.note))
   @watch_over(Duty { ..duty, term: duty.term + 1 })
 }
 

@@ -55,8 +55,8 @@ pub type Node {
   // Only an awake machine has sleepers.
   claim if @power is not :awake { @watchlist.watches.is_empty() and @handover is none }
 
-  // It doesn't probe for its own sleepers, so it never adopts one of them.
-  claim every machine, _ in @probes { not @watchlist.watches.has(machine) }
+  // It probes for one of its own sleepers only if it has later news than the note.
+  claim every machine, _ in @probes { @may_probe(machine) }
 
   // No sleeper's check is put off, however often it's handed over.
   claim @watchlist.has_timely_checks(@policy)
@@ -332,6 +332,12 @@ pub fn Node.step(edit self, now: Duration, input: Input) -> List<Action> {
     if @watchlist.watches.get(machine) is some(watch) {
       result == [:send(:machine(prober), :watching([watch.duty]))]
     }
+  }
+
+  // If it last heard that a machine was awake, an earlier note changes neither that nor its probes,
+  // whether another watcher names it or hands it over.
+  claim if input is :packet(_, :watching(duties) | :offer(Offer { duties, .. })) {
+    @is_not_put_off(old self, duties)
   }
 
   // A request for a sleeper is refused if its note lacks the service. Any other starts the wake
@@ -696,7 +702,7 @@ fn Node.learn(edit self, machine: MachineId, stamp: Stamp, state: Presumed) {
     if count.counts(machine) and state is not :awake { return }
   }
 
-  @probes.swap_remove(machine)
+  @end_probe(machine, stamp, state)
 }
 
 // Says whether `entry` comes of a verdict that this machine hears in `input`, or gives in
@@ -778,8 +784,10 @@ fn Node.hear_watcher(edit self, rival: MachineId, duties: [Duty]) -> List<Action
   }
 
   claim @tells_of_verdicts(rival, duties, result)
+  claim @is_not_put_off(old self, duties)
 
   for at, duty in duties {
+    invariant @is_not_put_off(old self, duties)
     invariant every machine, watch in (old @watchlist).watches {
       @watchlist.watches.get(machine) == watch or @loses(watch.duty, rival, duties[..at])
     }

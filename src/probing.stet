@@ -4,19 +4,50 @@ part of node
 // The awake machines share the work, so a round comes to about one probe for each machine in the
 // office, however few are awake.
 fn Node.start_probe_round(edit self, now: Duration) {
-  // Each draw is from the whole office, and leads to a probe unless this machine answers for it.
+  // Each draw is from the whole office, and leads to a probe unless this machine answers for it,
+  // with no reason to think that its note is from an earlier sleep.
   claim @directory.entries.is_empty() or random.Rng.below called
   claim every random.Rng.below(_, choices) returned target {
     choices == @directory.entries.size
-      and (@probes.has(target) or target == @id or @watchlist.watches.has(target))
+      and (@probes.has(target)
+        or target == @id
+        or (@watchlist.watches.get(target) is some(watch)
+          and not @directory.knows_better(target, [watch.duty])))
   }
 
   @next_probe_round = now + @policy.probe_every
   machine_count = @directory.entries.size
   for _ in 0..machine_count.ceil_div(@directory.awake_count()) {
     target = @rng.below(machine_count)
-    if target != @id and not @watchlist.watches.has(target) and not @probes.has(target) {
+    if target != @id and not @accounts_for(target) and not @probes.has(target) {
       @probes[target] = Series.starting_at(now)
+    }
+  }
+}
+
+// Says whether `machine` is one of its sleepers, and not just by a note from an earlier sleep.
+fn Node.accounts_for(self, machine: MachineId) -> Bool {
+  @watchlist.watches.get(machine) is some(watch)
+    and not @directory.is_earlier_note(machine, watch.duty.stamp, :asleep(watch.duty.note))
+}
+
+spec fn Node.may_probe(self, machine: MachineId) -> Bool {
+  if @watchlist.watches.get(machine) is some(watch) {
+    @directory.entries.get(machine) is some(entry) and entry.stamp > watch.duty.stamp
+  }
+}
+
+fn Node.end_probe(edit self, machine: MachineId, stamp: Stamp, news: Presumed) {
+  if not @directory.is_earlier_note(machine, stamp, news) { @probes.swap_remove(machine) }
+}
+
+// Says whether each neighbor of which it knew better than the duties is presumed and probed just as
+// it was `before`.
+spec fn Node.is_not_put_off(self, before: Node, duties: [Duty]) -> Bool {
+  every machine, entry in before.directory.entries {
+    if machine != @id and before.directory.knows_better(machine, duties) {
+      @directory.entries.get(machine) == entry
+        and @probes.get(machine) == before.probes.get(machine)
     }
   }
 }
@@ -54,9 +85,10 @@ fn Node.try_probing(edit self, now: Duration, target: MachineId) -> List<Action>
 }
 
 // Nobody answers for `target`. If it's thought to be gone, one more wake packet costs nothing, and
-// brings it back if that was a mistake. Otherwise this machine becomes its watcher.
+// brings it back if that was a mistake. Otherwise this machine becomes its watcher, under its own
+// latest news, even if it was handed an earlier note.
 fn Node.handle_silence(edit self, target: MachineId) -> List<Action> {
-  proved require @power is :awake and not @probes.has(target) and not @watchlist.watches.has(target)
+  proved require @power is :awake and not @probes.has(target) and @may_probe(target)
 
   entry = @directory.entries[target]
   note: Frozen<Note>? = match entry.state {

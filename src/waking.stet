@@ -80,7 +80,8 @@ fn Node.note_absences(edit self, absences: [Absence]) {
 
 // Takes on a sleeper, and checks at once if it has been marked gone since it left that note.
 fn Node.watch_over(edit self, duty: Duty) {
-  proved require @power is :awake and @handover is none and not @probes.has(duty.machine)
+  proved require @power is :awake and @handover is none
+  proved require not @probes.has(duty.machine) or @directory.is_stale(duty.machine, duty.stamp)
   claim @watchlist.has_no_attempt_since(old @watchlist)
   claim @watchlist.covers(duty)
   claim every _, watch in (old @watchlist).watches { @watchlist.covers(watch.duty) }
