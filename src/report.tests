@@ -964,3 +964,71 @@ test "so it is by one that's handed the earlier note" {
 
   expect report_of(text).contains("Marked gone: 1\n  day 1 02:01:09  ann  by cy  rightly\n")
 }
+
+test "a power cut leaves unwatched only the sleeper that outlasts its watcher" {
+  text = """
+    delay 1ms
+    machine srv
+    use srv daily 00:00-24:00
+    machine ann ssh
+    machine bob
+    machine cy
+    down srv day 1 02:00 for 1h
+    down ann day 1 02:00 for 1h
+    down bob day 1 02:00 for 1h
+    down cy day 1 02:00:01 for 59m59s
+    run 4h
+    """
+
+  expect report_of(text) == """
+    4 machines at day 1 04:00:00, with 0% loss and seed 1
+
+    Machine  Really  Presumed  Watcher  Idle hours  Hours slept  Needless wakings
+    srv      awake   awake     -               0.0          0.0                 0
+    ann      asleep  asleep    srv             3.0          2.7                 0
+    bob      asleep  asleep    srv             3.0          2.7                 0
+    cy       asleep  asleep    srv             3.0          2.7                 0
+
+    Sleep gained: 8.0 of 9.0 idle hours (89%)
+    Needless wakings: none
+
+    Unwatched periods: 1
+      day 1 02:00:00  cy  for 0:00:01  after srv crashed  until it went down
+
+    Marked gone: none
+
+    Requests: none
+
+    """
+}
+
+test "a sleeper that's used just as its watcher crashes was never unwatched" {
+  text = """
+    delay 1ms
+    set probe_every 50ms
+    machine ann
+    machine bob
+    use bob day 1 02:00-03:00
+    down ann day 1 02:00
+    run 3h
+    """
+
+  expect report_of(text) == """
+    2 machines at day 1 03:00:00, with 0% loss and seed 1
+
+    Machine  Really  Presumed  Watcher  Idle hours  Hours slept  Needless wakings
+    ann      down    gone      -               2.0          0.0                 0
+    bob      awake   awake     -               2.0          1.8                 0
+
+    Sleep gained: 1.8 of 4.0 idle hours (46%)
+    Needless wakings: none
+
+    Unwatched periods: none
+
+    Marked gone: 1
+      day 1 02:00:59  ann  by bob  rightly
+
+    Requests: none
+
+    """
+}
