@@ -46,6 +46,8 @@ pub type History {
   pub readonly verdicts: List<Verdict> = [],
   pub readonly shortages: Shortages,
 }
+  // Each gap has some length.
+  claim every gap in @gaps { gap.start < gap.end }
 
 pub fn History.new(machine_count: Size, keep_awake: Int = 1) -> History {
   History {

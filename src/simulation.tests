@@ -954,3 +954,56 @@ test "that holds in 200 small offices" {
   expect waits.count(wait => wait > 0s) > 150
   expect waits.count(wait => wait > 5m) == 0
 }
+
+// Looks at the machines themselves, whenever time moves on. The history has to list the start,
+// sleeper and end of each stretch with no awake watcher. Returns how many there were.
+fn check_unwatched_periods(plan: Scenario) -> Int {
+  var world = Simulation.new(plan), stretches = List<(Duration, MachineId, Duration)>()
+  loop {
+    next = world.agenda.next_before(plan.length)
+    end = next?.0 else plan.length
+    for id, sleeper in world.office.nodes {
+      if end == world.now or sleeper.power is not :asleep { continue }
+      if world.office.nodes.any(each => each.power is :awake and each.watchlist.watches.has(id)) {
+        continue
+      }
+
+      if stretches.find_last_where(each => each.1 == id and each.2 == world.now) is some(at) {
+        stretches[at].2 = end
+      } else {
+        stretches.push((world.now, id, end))
+      }
+    }
+
+    world.now = end
+    world.handle((next else break).1)
+  }
+
+  world.history.finish(plan.length)
+  expect world.history.gaps.map(gap => (gap.start, gap.machine, gap.end)) == stretches
+  stretches.size
+}
+
+test "whatever is lost, the periods listed are just those in which a sleeper was unwatched" (
+  count: OfficeSize,
+  keep_awake: AnyReserve,
+  crashes: CrashCount,
+  seed: Int,
+  loss: u8,
+) {
+  plan = with_presses(office_with_reserve(count, keep_awake, crashes, seed))
+  _ = check_unwatched_periods(Scenario { ..plan, loss: F64(loss % 101) })
+}
+
+test "that holds in 300 small offices, most of which do have such a period" {
+  counts = List.filled_by(300, seed => {
+    check_unwatched_periods(office_with_reserve(3 + seed % 5, 1, 1 + seed % 12, seed))
+  })
+
+  expect counts.count(count => count > 0) > 150
+}
+
+test "a period is listed however short it is" {
+  lines = [server_and_desk, "down server day 1 02:00", "run 2h1us"]
+  expect play(lines).history.gaps.map(gap => (gap.start, gap.end)) == [(2h, 2h + 1us)]
+}
