@@ -34,6 +34,7 @@
     goes on presuming it awake.
 15. A note from an earlier sleep never hides a silent machine from a neighbor that last heard it was
     awake.
+16. The report lists every unwatched period that has some length, and no other.
 
 ## Other rules that a user would notice
 - A `daily` use that runs past midnight covers the morning of day 1 too, as does one that starts at
@@ -71,7 +72,8 @@
   awake or has left a later note.
 - A machine that's marked gone is still probed, and gets one wake packet each time that nobody
   answers. So a wrong verdict is undone.
-- A sleeper is unwatched when no awake machine answers for it. One that's down doesn't count.
+- A sleeper is unwatched when no awake machine answers for it. One that's down doesn't count. A
+  period of under a second is listed as `for 0:00:00`.
 - A waking is needless if no client is waiting for one of that machine's services. So a routine
   check is one, and the report gives each reason its own count.
 - Sleep gained is measured against machines that never sleep, so every hour asleep counts.

@@ -126,6 +126,10 @@ fn History.update_gap(edit self, now: Duration, machine: MachineId) {
 
 fn History.close_gap(edit self, now: Duration, machine: MachineId, recovery: Recovery) {
   start = @records[machine].unwatched_since.take() else return
+
+  // The events of one moment come one at a time, and what lies between them never really was.
+  if now <= start { return }
+
   (last_watcher, lapse) = @records[machine].last_lapse else panic("a machine slept unaccepted")
   @gaps.push(Gap { machine, start, end: now, last_watcher, lapse, recovery })
 }
