@@ -65,6 +65,15 @@ test "so does a mistake in a sleep line" with scenarios {
   })
 }
 
+test "so does a scenario that's cut short in the middle of a time" with scenarios {
+  with_tool(() => {
+    expect run_command("-", input: "machine ann\nuse ann weekdays 09:00-17:3") == CommandResult {
+      exit_code: 1,
+      stderr: "asleep-or-gone: line 2: expected a time from 00:00 to 24:00, but found \"17:3\"\n",
+    }
+  })
+}
+
 test "a scenario that isn't UTF-8 exits with 1" with scenarios {
   with_tool(() => {
     scenarios.write_file("latin1", concat(["machine ren", [0xe9]]))
