@@ -89,6 +89,28 @@ test "a sleep line takes just one time" {
     == `expected a time from 00:00 to 24:00, but found "1:00-2:00"`
 }
 
+test "every kind of line takes a time just if its minutes and seconds have two digits" {
+  (before, after) = each(
+    ("use ann daily ", "-23:00"),
+    ("use ann weekdays 23:00-", ""),
+    ("use ann day 2 ", "-23:00"),
+    ("sleep ann daily ", ""),
+    ("sleep ann day 2 ", ""),
+    ("down ann day 2 ", ""),
+    ("down ann day 2 ", " for 1h"),
+    ("request ann ssh day 2 ", ""),
+  )
+
+  // Each part has from 0 to 3 digits, and is in range.
+  hours = each("", "5", "05", "005")
+  minutes = each(":", ":5", ":05", ":005")
+  seconds = each("", ":", ":5", ":05", ":005")
+  clock = "{hours}{minutes}{seconds}"
+  is_time = hours is "5" | "05" and minutes == ":05" and seconds is "" | ":05"
+  refusal = "expected a time from 00:00 to 24:00, but found \"{clock}\""
+  expect complaint("{before}{clock}{after}") == if is_time { "none" } else { refusal }
+}
+
 expect parse("# nothing") fails Invalid { message: "the scenario has no machine" }
 
 test "a damaged file is read or refused, and never panics" (position: u16, new_byte: u8?) {
