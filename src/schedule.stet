@@ -31,10 +31,11 @@ fn Rule.next(self, now: Duration) -> Span? {
   }
 }
 
-// Reads HH:MM or HH:MM:SS, from 00:00 to 24:00.
+// Reads HH:MM or HH:MM:SS, from 00:00 to 24:00. Only the hour may have one digit.
 pub fn parse_time_of_day(text: Str) -> Duration? {
   parts = text.split(':').list()
-  if not (2 <= parts.size <= 3) or parts.any(part => part.size > 2) { return none }
+  if not (2 <= parts.size <= 3) { return none }
+  if parts[0].size > 2 or parts[1..].any(part => part.size != 2) { return none }
 
   hours = try parts[0].parse_digits(10)
   minutes = try parts[1].parse_digits(10)

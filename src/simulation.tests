@@ -7,6 +7,8 @@ import ./shortages { Relief, Stretch }
 
 fn play(lines: [Str]) -> Outcome { run(scenario.parse(lines.join("\n"))) }
 
+fn clock(hour: Int, minute: Int) -> Text { "{hour}:{minute.zero_pad(2)}" }
+
 fn Outcome.powers(self) -> List<Power> { @nodes.map(each => each.power) }
 
 const server_and_desk = """
@@ -213,7 +215,7 @@ test "a sleeper that's wrongly marked gone is brought back" {
 fn restless_office() -> Text {
   var lines: List<Text> = ["machine pc0\nmachine pc1\nmachine pc2\nset idle_after 30s\nrun 1h"]
   for minute in 0..60 {
-    lines.push("use pc{minute % 3} day 1 0:{minute}:00-0:{minute}:01")
+    lines.push("use pc{minute % 3} day 1 {clock(0, minute)}:00-{clock(0, minute)}:01")
   }
 
   lines.join("\n")
@@ -241,7 +243,7 @@ test "however long a series is, and whenever a machine is lost, a restless offic
 ) {
   outcome = play([
     restless_office(),
-    "machine lost\ndown lost day 1 0:{lost_at}\nset check_every 10m\nseed {seed}",
+    "machine lost\ndown lost day 1 {clock(0, lost_at)}\nset check_every 10m\nseed {seed}",
     "set probe_attempts {probe_attempts}",
     "set wake_attempts {wake_attempts}",
   ])
@@ -375,16 +377,17 @@ fn office_that_loses_one(count: Int, seed: Int, outage: Str) -> (Scenario, Machi
     lines.push("machine pc{id} ssh")
     for _ in 0..rng.below(4) {
       (hour, minute) = (rng.below(6), rng.below(30))
-      lines.push("use pc{id} day 1 {hour}:{minute}-{hour}:{minute + 1 + rng.below(30)}")
+      end = clock(hour, minute + 1 + rng.below(30))
+      lines.push("use pc{id} day 1 {clock(hour, minute)}-{end}")
     }
   }
 
   // The first machine is the likeliest to be the only one awake.
   lost = if rng.chance(0.5) { 0 } else { rng.below(count) }
-  lines.push("down pc{lost} day 1 {rng.below(3)}:{rng.below(60)} {outage}")
+  lines.push("down pc{lost} day 1 {clock(rng.below(3), rng.below(60))} {outage}")
   for hour in 0..4 {
     for id in [lost, rng.below(count)] {
-      lines.push("request pc{id} ssh day 1 {hour}:{rng.below(60)}")
+      lines.push("request pc{id} ssh day 1 {clock(hour, rng.below(60))}")
     }
   }
 
