@@ -1032,3 +1032,27 @@ test "a sleeper that's used just as its watcher crashes was never unwatched" {
 
     """
 }
+
+test "a carriage return ends a line, and any comment on it" {
+  text = "delay 1ms\r# an office\rmachine srv\r\nuse srv daily 00:00-24:00\rmachine ann ssh\n"
+    + "machine bob # at the window\ruse ann day 1 0:00-1:00\rrun 3h\r\n"
+
+  expect report_of(text) == """
+    3 machines at day 1 03:00:00, with 0% loss and seed 1
+
+    Machine  Really  Presumed  Watcher  Idle hours  Hours slept  Needless wakings
+    srv      awake   awake     -               0.0          0.0                 0
+    ann      asleep  asleep    srv             2.0          1.8                 0
+    bob      asleep  asleep    srv             3.0          2.8                 0
+
+    Sleep gained: 4.7 of 5.0 idle hours (93%)
+    Needless wakings: none
+
+    Unwatched periods: none
+
+    Marked gone: none
+
+    Requests: none
+
+    """
+}
