@@ -111,6 +111,30 @@ test "every kind of line takes a time just if its minutes and seconds have two d
   expect complaint("{before}{clock}{after}") == if is_time { "none" } else { refusal }
 }
 
+table Ending      | text: Str {
+  carriage_return | "\r"
+  line_feed       | "\n"
+  pair            | "\r\n"
+}
+
+test "any mix of line endings gives the same scenario, and the same line numbers" (
+  endings: [Ending; 18],
+  has_byte_order_mark: Bool,
+) {
+  lines = every_kind_of_line.lines()
+  var text = if has_byte_order_mark { "\u{feff}" } else { "" }
+  for at, line in lines {
+    // With nothing between them, a carriage return and a line feed would be a pair.
+    is_split_pair = line.is_empty() and text.ends_with("\r") and endings[at] == :line_feed
+    text.add(if is_split_pair { " \n" } else { line + endings[at].text })
+  }
+
+  expect parse(text) == parse(every_kind_of_line)
+  expect parse(text + "machine bob") fails Invalid {
+    message: "line 19: there is already a machine named bob",
+  }
+}
+
 expect parse("# nothing") fails Invalid { message: "the scenario has no machine" }
 
 test "a damaged file is read or refused, and never panics" (position: u16, new_byte: u8?) {
