@@ -50,7 +50,8 @@ table usage(keyword: Str) -> Str {
 
 pub fn parse(text: Str) -> Scenario uses nothing {
   var scenario = Scenario {}
-  for index, line in text.lines() {
+  with_line_feeds = text.replace("\r\n", "\n").replace("\r", "\n")
+  for index, line in with_line_feeds.lines() {
     words = line.cut('#').0.words().list()
     if words.is_empty() { continue }
     _ = scenario.add_line(words) catch e {
