@@ -1056,3 +1056,67 @@ test "a carriage return ends a line, and any comment on it" {
 
     """
 }
+
+test "a sleeper that's woken for a request stays up for the client's next try" {
+  text = """
+    delay 1ms
+    set reply_wait 90s
+    machine srv
+    use srv daily 00:00-24:00
+    machine ann ssh
+    request ann ssh day 1 01:00
+    run 3h
+    """
+
+  expect report_of(text) == """
+    2 machines at day 1 03:00:00, with 0% loss and seed 1
+
+    Machine  Really  Presumed  Watcher  Idle hours  Hours slept  Needless wakings
+    srv      awake   awake     -               0.0          0.0                 0
+    ann      asleep  asleep    srv             3.0          2.6                 0
+
+    Sleep gained: 2.6 of 3.0 idle hours (88%)
+    Needless wakings: none
+
+    Unwatched periods: none
+
+    Marked gone: none
+
+    Requests: 1
+      day 1 01:00:00  ann  ssh  served in 90.0s, after srv answered for it
+
+    """
+}
+
+test "a routine check keeps to linger, however long a client would wait" {
+  text = """
+    delay 1ms
+    set reply_wait 30m
+    set idle_after 11m
+    set check_every 2h
+    machine srv
+    use srv daily 00:00-24:00
+    machine ann ssh
+    request ann ssh day 1 01:00
+    run 5h
+    """
+
+  expect report_of(text) == """
+    2 machines at day 1 05:00:00, with 0% loss and seed 1
+
+    Machine  Really  Presumed  Watcher  Idle hours  Hours slept  Needless wakings
+    srv      awake   awake     -               0.0          0.0                 0
+    ann      asleep  asleep    srv             5.0          4.1                 1
+
+    Sleep gained: 4.1 of 5.0 idle hours (82%)
+    Needless wakings: 1 (routine check 1)
+
+    Unwatched periods: none
+
+    Marked gone: none
+
+    Requests: 1
+      day 1 01:00:00  ann  ssh  served in 1800.0s, after srv answered for it
+
+    """
+}
