@@ -1,5 +1,6 @@
 // Machine 0 is ann, 1 is bob and 2 is cy. Each test carries the packets by hand.
-import ./messages { Destination }
+import ./messages { Destination, WakeReason }
+import ./policy { Interval }
 
 fn machine(id: MachineId) -> Node { Node.new(id, 3, ["ssh"], Policy {}, seed: 1) }
 
@@ -641,4 +642,26 @@ test "an earlier note changes nothing in the search for a machine that was last 
   unanswered = doings_about_ann(cy, [])
   expect unanswered.any(doing => doing.1 is :gone(_, _, _))
   expect doings_about_ann(cy, news) == unanswered
+}
+
+test "only a waking for a request waits for reply_wait, if that's longer, and a press ends it" (
+  earlier: WakeReason,
+  reason: WakeReason,
+  linger: Interval,
+  reply_wait: Interval,
+  is_pressed: Bool,
+) {
+  policy = Policy { linger: min(linger, 5h), reply_wait: min(reply_wait, 5h), probe_every: 100h }
+  var ann = Node.new(0, 2, [], policy, seed: 1), bob = busy_machine(1)
+
+  // The earlier waking leaves no trace on the next.
+  for (at, why) in [(10h, earlier), (20h, reason)] {
+    hand_over(edit ann, edit bob, at - 1h)
+    _ = ann.step(at, :packet(1, :wake(why)))
+    _ = ann.run_due_tasks(at + 5s)
+  }
+
+  if is_pressed { _ = ann.step(20h + 5s, :sleep_pressed) }
+  wait = if reason == :request { max(policy.linger, policy.reply_wait) } else { policy.linger }
+  expect ann.drowsy_at == 20h + 5s + if is_pressed { 0s } else { wait }
 }

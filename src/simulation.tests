@@ -1010,3 +1010,23 @@ test "a period is listed however short it is" {
   lines = [server_and_desk, "down server day 1 02:00", "run 2h1us"]
   expect play(lines).history.gaps.map(gap => (gap.start, gap.end)) == [(2h, 2h + 1us)]
 }
+
+type LongWait = Int where 1 <= it <= 900
+
+test "whatever the timings, a healthy sleeper serves the first try that comes after its resume" (
+  resume_time: Seconds,
+  reply_wait: LongWait,
+  linger: Seconds,
+  seed: Int,
+) {
+  // The half second keeps the end of the resume clear of the client's tries.
+  lines = [
+    "{server_and_desk}\nrequest desk ssh day 1 01:00\nrun 2h\nseed {seed}",
+    "set resume_time {resume_time}.5s\nset reply_wait {reply_wait}s\nset linger {linger}s",
+    "set request_attempts 200",
+  ]
+
+  first_try = 1h + 1s * reply_wait * (resume_time / reply_wait + 1)
+  expect play([lines.join("\n")]).clients[0].status is :served(at)
+    and first_try < at <= first_try + 100ms
+}
