@@ -46,6 +46,8 @@
   probe. That shows up with a `delay` of 10 s or so.
 - A machine's expected waking time is the start of its next scheduled use.
 - A user wakes a machine at once. Only a wake packet takes `resume_time`.
+- A machine is woken for a request if a wake packet for one reaches it before it has resumed, even
+  if a check began the resume. One that reaches it when it's awake only gets it `linger`.
 - Serving a request counts as a use, so the machine stays up for `idle_after`.
 - A machine that drops an offer and stays up tells everyone that it's awake. A probe for it or a
   wake packet makes it drop one, as does a roll call.

@@ -6,7 +6,8 @@ import random
 import ./directory { Directory, Entry, Presumed, describes, entry_for, tells }
 import ./headcount { Headcount, Standing }
 import ./messages {
-  Absence, Action, Duty, MachineId, Message, Note, Offer, Place, Request, Stamp, marks_gone,
+  Absence, Action, Duty, MachineId, Message, Note, Offer, Place, Request, Stamp, WakeReason,
+  marks_gone,
 }
 import ./policy { Policy }
 import ./series { Series }
@@ -32,6 +33,7 @@ pub type Node {
   pub readonly policy: Policy,
   services: List<Text>,
   pub readonly power: Power = :awake,
+  is_wanted: Bool = false,  // whether a wake packet for a request has come in its latest resume
   pub readonly stamp: Stamp = 0,
   pub readonly is_in_use: Bool = false,
   expected_use: Duration? = none,
@@ -162,6 +164,18 @@ pub fn Node.step(edit self, now: Duration, input: Input) -> List<Action> {
   claim if @power is :awake
       and (input is :packet(_, :wake(_)) or (input is :tick and old @power is :resuming(_))) {
     @drowsy_at >= now + @policy.linger and @handover is none
+  }
+
+  // A waking is for a request if one of the wake packets in its resume was. Such a waking waits for
+  // `reply_wait` too, and no other does.
+  claim if @power is :resuming(_) {
+    @is_wanted
+      == (input is :packet(_, :wake(:request)) or (old @power is :resuming(_) and old @is_wanted))
+  }
+
+  claim if input is :tick and old @power is :resuming(_) and @power is :awake {
+    wait = if old @is_wanted { max(@policy.linger, @policy.reply_wait) } else { @policy.linger }
+    @drowsy_at == max(old @drowsy_at, now + wait)
   }
 
   // A press ends the wait of a machine that's awake and not in use, and leaves no trace on any
@@ -472,7 +486,7 @@ pub fn Node.step(edit self, now: Duration, input: Input) -> List<Action> {
     :tick => @tick(now)
     :packet(sender, message) => {
       if @power is :awake { return @receive(now, sender, message) }
-      if @power is :asleep and message is :wake(_) { @power = :resuming(now + @policy.resume_time) }
+      if message is :wake(reason) { @resume(now, reason) }
       []
     }
     :request(request) => if @power is :awake { @answer(now, request) } else { [] }
@@ -591,6 +605,7 @@ fn Node.tick(edit self, now: Duration) -> List<Action> {
     :resume => {
       @power = :awake
       @stay_up_until(now + @policy.linger)
+      if @is_wanted { @stay_up_until(now + @policy.reply_wait) }  // The client's next try is due.
       @hello(now)
     }
     :hello => @hello(now)
@@ -605,6 +620,16 @@ fn Node.tick(edit self, now: Duration) -> List<Action> {
     :probe(machine) => @try_probing(now, machine)
     :reserve => @tend_reserve(now)
   }
+}
+
+// Starts a sleeper's resume. A request that catches up with one makes it a waking for that too.
+fn Node.resume(edit self, now: Duration, reason: WakeReason) {
+  if @power is :asleep {
+    @power = :resuming(now + @policy.resume_time)
+    @is_wanted = false
+  }
+
+  if reason is :request { @is_wanted = true }
 }
 
 fn Node.stay_up_until(edit self, time: Duration) {

@@ -665,3 +665,22 @@ test "only a waking for a request waits for reply_wait, if that's longer, and a 
   wait = if reason == :request { max(policy.linger, policy.reply_wait) } else { policy.linger }
   expect ann.drowsy_at == 20h + 5s + if is_pressed { 0s } else { wait }
 }
+
+test "a waking is for a request if any wake packet in its resume is, unless that's cut short" {
+  (for_request, for_check) = (Input.packet(1, :wake(:request)), Input.packet(1, :wake(:routine)))
+  (inputs, bedtime) = each<(List<Input>, Duration)>(
+    ([for_request, for_check], 3h + 5s),
+    ([for_check, for_request], 3h + 5s),
+    ([for_request, :sleep_pressed], 3h + 5s),
+    ([for_check, for_check], 2h + 1m + 5s),
+    ([for_request, :crash, :restart], 2h + 10m),
+    ([for_request, :user_arrived, :user_left(none)], 2h + 10m),
+  )
+
+  var ann = Node.new(0, 2, [], Policy { reply_wait: 1h, probe_every: 9h }, seed: 1)
+  var bob = busy_machine(1)
+  hand_over(edit ann, edit bob, 1h)
+  for input in inputs { _ = ann.step(2h, input) }
+  _ = ann.run_due_tasks(2h + 5s)
+  expect ann.drowsy_at == bedtime
+}
