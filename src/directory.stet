@@ -118,14 +118,6 @@ pub spec fn Directory.has_later_news(
     and (@heard_at[machine] > time or (entry.state is :asleep(some(note)) and note.left_at > time))
 }
 
-// Says whether `entry` is what a verdict on `machine` makes of this directory's.
-pub spec fn Directory.follows_verdict(self, message: Message, machine: Int, entry: Entry) -> Bool {
-  message is :gone(subject, stamp, _)
-    and subject == machine
-    and @entries.get(machine) is some(known)
-    and entry == Entry { stamp: max(stamp, known.stamp), state: :gone }
-}
-
 // What a machine that adopts `machine` takes it to be: asleep, with the note that it left, if any.
 pub spec fn Directory.adoption_entry(self, machine: MachineId) -> Entry? {
   entry = try @entries.get(machine)

@@ -63,12 +63,3 @@ pub data Request { machine: MachineId, service: Text }
 pub type Answer = served | no_such_service | waking
 
 pub type Action = send(Destination, Message) | answer(Answer)
-
-// Says whether the actions tell everyone that the sleep of this duty has ended in a verdict.
-pub spec fn marks_gone(actions: [Action], duty: Duty) -> Bool {
-  any action in actions { is_verdict(action, duty.machine, duty.stamp) }
-}
-
-pub spec fn is_verdict(action: Action, machine: MachineId, stamp: Stamp) -> Bool {
-  action is :send(:everyone, :gone(subject, under, _)) and subject == machine and under == stamp
-}

@@ -7,7 +7,6 @@ import ./directory { Directory, Entry, Presumed, describes, entry_for, tells }
 import ./headcount { Headcount, Standing }
 import ./messages {
   Absence, Action, Duty, MachineId, Message, Note, Offer, Place, Request, Stamp, WakeReason,
-  marks_gone,
 }
 import ./policy { Policy }
 import ./series { Series }
@@ -287,7 +286,7 @@ pub fn Node.step(edit self, now: Duration, input: Input) -> List<Action> {
     every _, watch in (old @watchlist).watches {
       @watchlist.covers(watch.duty)
         or is_later_word(input, watch.duty)
-        or marks_gone(result, watch.duty)
+        or result.has(watch.verdict())
         or (input is :packet(rival, :watching(duties)) and @loses(watch.duty, rival, duties))
     }
   }
@@ -478,6 +477,7 @@ pub fn Node.step(edit self, now: Duration, input: Input) -> List<Action> {
 
   // The prover won't open this much code unless it's asked to.
   proof {
+    unfold Node.tick
     unfold Node.consider_offer
     unfold Node.try_probing
   }
@@ -734,15 +734,19 @@ fn Node.learn(edit self, machine: MachineId, stamp: Stamp, state: Presumed) {
 // `actions`.
 spec fn Node.has_verdict_for(
   self,
-  machine: Int,
+  machine: MachineId,
   entry: Entry,
   input: Input,
   actions: [Action],
 ) -> Bool {
-  (input is :packet(_, heard) and @directory.follows_verdict(heard, machine, entry))
-    or any action in actions {
-      action is :send(:everyone, said) and @directory.follows_verdict(said, machine, entry)
-    }
+  known = @directory.entries.get(machine) else return false
+  if input is :packet(_, :gone(subject, stamp, _)) {
+    subject == machine and entry == Entry { stamp: max(stamp, known.stamp), state: :gone }
+  } else {
+    @watchlist.watches.get(machine) is some(watch)
+      and actions.has(watch.verdict())
+      and entry == Entry { stamp: max(watch.duty.stamp, known.stamp), state: :gone }
+  }
 }
 
 // Says whether the input is the duty's own machine, saying that it has woken or slept again since.

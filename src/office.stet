@@ -3,9 +3,7 @@
 part proofs/office, proofs/reserve
 
 import ./directory { Entry, entry_for, tells }
-import ./messages {
-  Action, Destination, Duty, MachineId, Message, Note, Stamp, is_verdict, marks_gone,
-}
+import ./messages { Action, Destination, Duty, MachineId, Message, Note, Stamp }
 import ./node { Input, Node, accepts, is_later_word }
 import ./policy { Policy }
 import ./watchlist { Watchlist }
@@ -130,7 +128,13 @@ spec fn Past.after(self, before: Node, input: Input, node: Node, actions: [Actio
 
 // Says whether this sleep was marked gone, or a machine crashed while watching over it.
 spec fn Past.excuses(self, machine: MachineId, stamp: Stamp) -> Bool {
-  any each in @sent { is_verdict(each.action, machine, stamp) } or any list in @lost {
+  was_marked_gone = any each in @sent {
+    each.action is :send(:everyone, :gone(subject, under, _))
+      and subject == machine
+      and under == stamp
+  }
+
+  was_marked_gone or any list in @lost {
     list.watches.get(machine) is some(watch) and watch.duty.stamp == stamp
   }
 }

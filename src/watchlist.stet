@@ -1,10 +1,15 @@
 // The sleepers that one machine watches over, and the wake attempts for each.
-import ./messages { Absence, Duty, MachineId, Stamp, WakeReason }
+import ./messages { Absence, Action, Duty, MachineId, Stamp, WakeReason }
 import ./policy { Policy }
 import ./series { Progress, Series }
 
 // Every watch has a series of wake attempts, which is scheduled for the next wake-up check.
 pub data Watch { duty: Duty, series: Series, reason: WakeReason }
+
+// What its watcher says when the wake attempts have failed.
+pub spec fn Watch.verdict(self) -> Action {
+  :send(:everyone, :gone(@duty.machine, @duty.stamp, @series.start))
+}
 
 pub type Watchlist { pub readonly watches: Map<MachineId, Watch> }
   claim every machine, watch in @watches { watch.duty.machine == machine }

@@ -162,7 +162,7 @@ spec fn Step.keeps_sleepers_by_the_rules(self) -> Bool {
   @input is :crash or @is_relieved() or every _, watch in @before.watchlist.watches {
     @node.watchlist.covers(watch.duty)
       or is_later_word(@input, watch.duty)
-      or marks_gone(@actions, watch.duty)
+      or @actions.has(watch.verdict())
       or (@input is :packet(rival, :watching(duties)) and @node.loses(watch.duty, rival, duties))
   }
 }
