@@ -1,9 +1,9 @@
 # Notes
 
 ## Open questions
-- Should a press of the sleep button in the middle of a use take effect when that use ends? The
-  ticket doesn't say, and rule 5 forbids a sleep at once. For now it does nothing, and isn't
-  remembered.
+- Does a machine "hear a verdict", in rule 14, when a neighbor passes one on later? For now only the
+  watcher's own word counts, since the missing machine may have come back in between. So one that
+  slept through a verdict presumes what it did before, until a probe finds that machine silent.
 
 ## Rules that must always hold
 1. A watcher never goes to sleep until another machine has accepted all its sleepers, and itself.
@@ -47,7 +47,7 @@
 - A machine's expected waking time is the start of its next scheduled use.
 - A user wakes a machine at once. Only a wake packet takes `resume_time`.
 - A machine is woken for a request if a wake packet for one reaches it before it has resumed, even
-  if a check began the resume. One that reaches it when it's awake only gets it `linger`.
+  if a check began the resume. Such a packet keeps a machine that's already awake up for `linger`.
 - Serving a request counts as a use, so the machine stays up for `idle_after`.
 - A machine that drops an offer and stays up tells everyone that it's awake. A probe for it or a
   wake packet makes it drop one, as does a roll call.
@@ -100,6 +100,7 @@
   the first listed checks it and marks it gone. Loss, or `probe_attempts 1`, leaves that to chance.
 - The reserve is judged at the end of each moment. So if one machine comes up just as another
   crashes, that neither starts a stretch nor breaks one.
+- A press in the middle of a use does nothing, and isn't remembered.
 - A press only ends the wait, so rules 1 and 9 still hold. The machine finishes its wake attempts
   and earlier probes, and hands over as usual. If it can't be spared, it stays up until it can.
 - A press makes a machine ask for a successor at once, whatever is left of `handover_retry`, unless

@@ -896,8 +896,8 @@ test "that holds in 300 small offices, in many of which a verdict does change a 
   expect swayed.count(count => count > 0) > 30
 }
 
-// Returns the longest that any machine stayed awake without marking gone a neighbor that was down,
-// and that had left no note since it was last heard to be awake.
+// Returns the longest that any machine stayed awake without presuming gone a neighbor that was
+// down, and that had left no note since it was last heard to be awake.
 fn longest_oversight(plan: Scenario) -> Duration {
   var world = Simulation.new(plan), since = Map<(MachineId, MachineId), Duration>(), longest = 0s
   var next_look = 0s
