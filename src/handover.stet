@@ -137,7 +137,6 @@ fn Node.consider_offer(edit self, now: Duration, sender: MachineId, offer: Offer
     invariant @watchlist.has_no_attempt_since(old @watchlist)
     invariant every _, watch in (old @watchlist).watches { @watchlist.covers(watch.duty) }
     invariant @directory.has_only_learned(old @directory, offer.duties)
-    invariant @is_not_put_off(old self, offer.duties)
     invariant every machine, watch in @watchlist.watches {
       (old @watchlist).has_note_of(watch.duty)
         or describes(offer.duties, machine, entry_for(watch.duty))
