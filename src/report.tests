@@ -1120,3 +1120,251 @@ test "a routine check keeps to linger, however long a client would wait" {
 
     """
 }
+
+test "a press in the last second of a use is lost, and one at the start of the run works" {
+  text = """
+    delay 1ms
+    set idle_after 1h
+    machine srv
+    use srv daily 00:00-24:00
+    machine ann ssh
+    machine bob
+    machine cy
+    use ann day 1 00:00-01:00
+    sleep ann day 1 00:59:59
+    sleep bob day 1 00:00
+    sleep cy weekdays 24:00
+    run 4h
+    """
+
+  expect report_of(text) == """
+    4 machines at day 1 04:00:00, with 0% loss and seed 1
+
+    Machine  Really  Presumed  Watcher  Idle hours  Hours slept  Needless wakings
+    srv      awake   awake     -               0.0          0.0                 0
+    ann      asleep  asleep    srv             3.0          2.0                 0
+    bob      asleep  asleep    srv             4.0          4.0                 0
+    cy       asleep  asleep    srv             4.0          3.0                 0
+
+    Sleep gained: 9.0 of 11.0 idle hours (82%)
+    Needless wakings: none
+
+    Unwatched periods: none
+
+    Marked gone: none
+
+    Requests: none
+
+    """
+}
+
+test "the last machine up outlasts its press until a neighbor is used" {
+  text = """
+    delay 1ms
+    set idle_after 5h
+    machine ann
+    machine bob
+    sleep ann day 1 00:30
+    sleep bob day 1 01:00
+    use ann day 1 02:00-03:00
+    run 3h
+    """
+
+  expect report_of(text) == """
+    2 machines at day 1 03:00:00, with 0% loss and seed 1
+
+    Machine  Really  Presumed  Watcher  Idle hours  Hours slept  Needless wakings
+    ann      awake   awake     -               2.0          1.5                 0
+    bob      asleep  asleep    ann             3.0          1.0                 0
+
+    Sleep gained: 2.5 of 5.0 idle hours (50%)
+    Needless wakings: none
+
+    Unwatched periods: none
+
+    Marked gone: none
+
+    Requests: none
+
+    """
+}
+
+test "a machine that the reserve needs outlasts its press until a neighbor is used" {
+  text = """
+    delay 1ms
+    set keep_awake 2
+    set idle_after 5h
+    machine srv
+    use srv daily 00:00-24:00
+    machine ann ssh
+    machine cy
+    sleep cy day 1 00:30
+    sleep ann day 1 01:00
+    use cy day 1 02:00-03:00
+    run 3h
+    """
+
+  expect report_of(text) == """
+    3 machines at day 1 03:00:00, with 0% loss and seed 1, keeping 2 awake
+
+    Machine  Really  Presumed  Watcher  Idle hours  Hours slept  Needless wakings
+    srv      awake   awake     -               0.0          0.0                 0
+    ann      asleep  asleep    srv             3.0          1.0                 0
+    cy       awake   awake     -               2.0          1.5                 0
+
+    Sleep gained: 2.5 of 5.0 idle hours (50%)
+    Needless wakings: none
+
+    Unwatched periods: none
+
+    Short of the reserve: none
+
+    Marked gone: none
+
+    Requests: none
+
+    """
+}
+
+test "a request that comes during a routine resume keeps the machine up for the client's next try" {
+  text = """
+    delay 1ms
+    set reply_wait 30m
+    set resume_time 40m
+    set check_every 2h
+    set probe_every 1d
+    machine srv
+    use srv daily 00:00-24:00
+    machine ann ssh
+    request ann ssh day 1 02:35
+    run 4h2m
+    """
+
+  expect report_of(text) == """
+    2 machines at day 1 04:02:00, with 0% loss and seed 1
+
+    Machine  Really  Presumed  Watcher  Idle hours  Hours slept  Needless wakings
+    srv      awake   awake     -               0.0          0.0                 0
+    ann      asleep  asleep    srv             4.0          2.7                 1
+
+    Sleep gained: 2.7 of 4.0 idle hours (67%)
+    Needless wakings: 1 (routine check 1)
+
+    Unwatched periods: none
+
+    Marked gone: none
+
+    Requests: 1
+      day 1 02:35:00  ann  ssh  served in 1800.0s, after srv answered for it
+
+    """
+}
+
+test "an unwatched period of under a second is listed as 0:00:00" {
+  text = """
+    delay 1ms
+    set reply_wait 10ms
+    set probe_every 20ms
+    machine srv
+    use srv daily 00:00-24:00
+    machine ann ssh
+    machine bob
+    use bob day 1 00:24-09:00
+    down srv day 1 00:40
+    run 2h
+    """
+
+  expect report_of(text) == """
+    3 machines at day 1 02:00:00, with 0% loss and seed 1
+
+    Machine  Really  Presumed  Watcher  Idle hours  Hours slept  Needless wakings
+    srv      down    gone      -               0.0          0.0                 0
+    ann      asleep  asleep    bob             2.0          1.8                 0
+    bob      awake   awake     -               0.4          0.2                 0
+
+    Sleep gained: 2.1 of 2.4 idle hours (86%)
+    Needless wakings: none
+
+    Unwatched periods: 1
+      day 1 00:40:00  ann  for 0:00:00  after srv crashed  until bob adopted it
+
+    Marked gone: 1
+      day 1 00:40:05  srv  by bob  rightly
+
+    Requests: none
+
+    """
+}
+
+test "requests are listed by their time, up to the end that the last run line gives" {
+  text = """
+    delay 1ms
+    run 9h
+    machine srv
+    use srv daily 00:00-24:00
+    machine ann ssh
+    use ann day 1 00:00-00:40
+    use ann day 1 00:20-00:50
+    request ann web day 1 02:00
+    request ann web day 1 00:55
+    request ann ssh day 1 02:59:58
+    request ann ssh day 1 03:00
+    run 3h
+    """
+
+  expect report_of(text) == """
+    2 machines at day 1 03:00:00, with 0% loss and seed 1
+
+    Machine  Really    Presumed  Watcher  Idle hours  Hours slept  Needless wakings
+    srv      awake     awake     -               0.0          0.0                 0
+    ann      resuming  asleep    srv             2.2          2.0                 0
+
+    Sleep gained: 2.0 of 2.2 idle hours (92%)
+    Needless wakings: none
+
+    Unwatched periods: none
+
+    Marked gone: none
+
+    Requests: 3
+      day 1 00:55:00  ann  web  refused by ann: no such service
+      day 1 02:00:00  ann  web  refused by srv: no such service
+      day 1 02:59:58  ann  ssh  still waiting, after srv answered for it
+
+    """
+}
+
+test "a machine that slept through a verdict presumes what it did before" {
+  text = """
+    delay 1ms
+    machine srv
+    use srv daily 00:00-24:00
+    machine ann ssh
+    machine bob
+    use ann day 1 01:00-09:00
+    down ann day 1 00:48
+    use bob day 1 00:00-00:20
+    use bob day 1 02:00-09:00
+    run 2h10s
+    """
+
+  expect report_of(text) == """
+    3 machines at day 1 02:00:10, with 0% loss and seed 1
+
+    Machine  Really  Presumed          Watcher  Idle hours  Hours slept  Needless wakings
+    srv      awake   awake             -               0.0          0.0                 0
+    ann      down    asleep 1, gone 1  -               0.8          0.6                 0
+    bob      awake   awake             -               1.7          1.5                 0
+
+    Sleep gained: 2.1 of 2.5 idle hours (86%)
+    Needless wakings: none
+
+    Unwatched periods: none
+
+    Marked gone: 1
+      day 1 01:15:35  ann  by srv  rightly
+
+    Requests: none
+
+    """
+}

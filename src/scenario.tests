@@ -82,6 +82,25 @@ test "a mistake in a sleep line is refused as in a use line, even if there are s
   expect complaint("sleep {start} {clock}") == complaint("use {start} {clock}-18:00")
 }
 
+test "each kind of line looks for its mistakes in a set order" {
+  (line, culprit) = each(
+    ("use bob day 0 25:00-26:00", "25:00"),
+    ("use bob day 0 1:00-2:00", `"0"`),
+    ("use bob often 25:00-26:00", "often"),
+    ("down bob day 0 25:00 for ever", `"0"`),
+    ("down bob day 1 25:00", "25:00"),
+    ("down bob day 1 1:00 for ever", "ever"),
+    ("request bob ssh day 0 25:00", "bob"),
+  )
+
+  expect complaint(line).contains(culprit)
+}
+
+test "a machine can't be named before the line that adds it" {
+  expect complaint("down bob day 1 01:00\nmachine bob")
+    == "no earlier line adds a machine named bob"
+}
+
 test "a sleep line takes just one time" {
   line = each("sleep", "sleep ann 17:00", "sleep ann day 1 17:00 for 1h")
   expect complaint(line) == "expected sleep NAME daily|weekdays|day N HH:MM, but found \"{line}\""
