@@ -1,6 +1,6 @@
 // What one machine presumes about each machine in the office. It's kept on disk, so it outlasts a
 // sleep or a crash, though it's out of date afterward.
-import ./messages { Absence, Duty, MachineId, Message, Note, Stamp }
+import ./messages { Duty, MachineId, Message, Note, PastVerdict, Stamp }
 
 pub type Presumed = awake | asleep(Frozen<Note>?) | gone
 pub data Entry { stamp: Stamp, state: Presumed }
@@ -69,20 +69,20 @@ pub fn Directory.verdict_stamp(
 }
 
 // Keeps the latest verdict on each machine, unless that machine has left a note since.
-pub fn Directory.record_absence(edit self, absence: Absence) {
-  Absence { machine, marked_at } = absence
+pub fn Directory.remember_verdict(edit self, verdict: PastVerdict) {
+  PastVerdict { machine, marked_at } = verdict
   if has_slept_since(@entries[machine].state, marked_at) { return }
   @marked_gone_at[machine] = max(@marked_gone_at.get(machine) else marked_at, marked_at)
 }
 
-pub fn Directory.absences(self) -> List<Absence> {
-  @marked_gone_at.map((machine, marked_at) => Absence { machine, marked_at })
+pub fn Directory.past_verdicts(self) -> List<PastVerdict> {
+  @marked_gone_at.map((machine, marked_at) => PastVerdict { machine, marked_at })
 }
 
-// Returns the verdict that casts doubt on a duty, if there is one.
-pub fn Directory.doubt(self, duty: Duty) -> Absence? {
-  absence = Absence { machine: duty.machine, marked_at: try @marked_gone_at.get(duty.machine) }
-  if absence.casts_doubt_on(duty) { absence } else { none }
+// Returns the verdict on a duty's machine, if there has been one since it left that note.
+pub fn Directory.past_verdict_on(self, duty: Duty) -> PastVerdict? {
+  verdict = PastVerdict { machine: duty.machine, marked_at: try @marked_gone_at.get(duty.machine) }
+  if verdict.applies_to(duty) { verdict } else { none }
 }
 
 pub fn Directory.is_stale(self, machine: MachineId, stamp: Stamp) -> Bool {
@@ -152,8 +152,13 @@ pub spec fn tells(sender: MachineId, message: Message, machine: Int, entry: Entr
     :last_heard(subject, stamp) => machine == subject and entry == Entry { stamp, state: :awake }
     :watching(duties) => describes(duties, machine, entry)
     :offer(offer) => describes(offer.duties, machine, entry)
-    :seeking(_) | :willing(_) | :accepted(_) | :wake(_) | :missing(_) | :probe(_) | :roll_call =>
-      false
+    :seeking(_)
+      | :willing(_)
+      | :accepted(_)
+      | :wake(_)
+      | :past_verdicts(_)
+      | :probe(_)
+      | :roll_call => false
   }
 }
 

@@ -38,7 +38,11 @@ test "the latest verdict is kept until the machine says it's awake, or leaves a 
   )
 
   var directory = Directory.new(2)
-  for marked_at in [1h, 2h, 90m] { directory.record_absence(Absence { machine: 1, marked_at }) }
+  for marked_at in [1h, 2h, 90m] {
+    directory.remember_verdict(PastVerdict { machine: 1, marked_at })
+  }
+
   directory.record(1, 5, state)
-  expect directory.absences() == if is_kept { [Absence { machine: 1, marked_at: 2h }] } else { [] }
+  expect directory.past_verdicts()
+    == if is_kept { [PastVerdict { machine: 1, marked_at: 2h }] } else { [] }
 }

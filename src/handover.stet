@@ -109,7 +109,7 @@ fn Node.make_offer(edit self, now: Duration, successor: MachineId) -> List<Actio
   note = Frozen.of(Note { services: @services, left_at: now, wakes_at: @expected_use })
   own_duty = Duty { machine: @id, stamp: @stamp, note }
   duties = @watchlist.duties() + [own_duty]
-  offer = Offer { stamp: @stamp, duties, absences: @directory.absences() }
+  offer = Offer { stamp: @stamp, duties, past_verdicts: @directory.past_verdicts() }
   @handover = Handover { successor, offer, note }
   @next_seek = now + @policy.handover_retry
   [:send(:machine(successor), :offer(offer))]
@@ -147,7 +147,7 @@ fn Node.consider_offer(edit self, now: Duration, sender: MachineId, offer: Offer
     @inherit(duty)
   }
 
-  @note_absences(offer.absences)
+  @heed_verdicts(offer.past_verdicts)
 
   @hello(now) + [:send(:machine(sender), :accepted(offer.stamp))] + @probe_outdated(offer.duties)
 }

@@ -7,8 +7,8 @@ import ./series { Series }
 
 pub type Standing =
   | present
-  | absent  // asleep, or not heard from since the owner came up
-  | silent  // a full series of probes or wake attempts went unanswered
+  | asleep_or_unheard  // every other machine is unheard when the owner comes up
+  | silent             // a full series of probes or wake attempts went unanswered
 
 // A count may be low just because news was missed, so a series of roll calls comes before any
 // waking. That's skipped when a machine that was counted falls silent.
@@ -64,7 +64,7 @@ pub fn Headcount.uncounted(self) -> List<MachineId> {
 // The owner has slept or crashed, so it has to count afresh when it comes up.
 pub fn Headcount.forget(edit self) {
   for machine in 0..@standings.size {
-    if machine != @owner { @set(machine, :absent) }
+    if machine != @owner { @set(machine, :asleep_or_unheard) }
   }
 
   if @finding is not :whole { @finding = :in_doubt(Series.starting_at(0s)) }
@@ -73,7 +73,7 @@ pub fn Headcount.forget(edit self) {
 // Takes in news of a machine. `known` is its entry in a directory that has had the same news.
 pub fn Headcount.hear(edit self, machine: MachineId, news: Entry, known: Entry) {
   standing: Standing = match (known.state, news.state) {
-    (:asleep(some(_)), _) => :absent
+    (:asleep(some(_)), _) => :asleep_or_unheard
     (:awake, :awake) if news.stamp == known.stamp => :present
     (:awake, :awake | :asleep(some(_))) => return
 

@@ -27,14 +27,14 @@ pub table WakeReason | label: Str {
 
 // That a machine was marked gone, and when. It may have come back since, so this is only ever a
 // reason to check. It has a time and no stamp, since the verdict may have been under an old note.
-pub data Absence { machine: MachineId, marked_at: Duration }
+pub data PastVerdict { machine: MachineId, marked_at: Duration }
 
-pub fn Absence.casts_doubt_on(self, duty: Duty) -> Bool {
+pub fn PastVerdict.applies_to(self, duty: Duty) -> Bool {
   duty.machine == @machine and duty.note is some(note) and note.left_at <= @marked_at
 }
 
-// A drowsy machine's sleepers, with the machine itself among them, and the absences it knows of.
-pub data Offer { stamp: Stamp, duties: List<Duty>, absences: List<Absence> = [] }
+// A drowsy machine's sleepers, with the machine itself among them, and the verdicts it knows of.
+pub data Offer { stamp: Stamp, duties: List<Duty>, past_verdicts: List<PastVerdict> = [] }
 
 // A machine's place in the line to sleep. One that agrees to stay up for another gets behind it.
 pub type Place = Int
@@ -49,9 +49,10 @@ pub type Message =
   | goodnight(Stamp, Frozen<Note>)
   | wake(WakeReason)  // the only packet that a sleeping machine hears
   | gone(MachineId, Stamp, attempts_began: Duration)
-  | missing(List<Absence>)  // These sleepers of yours were marked gone after they left their notes.
-  | probe(MachineId)        // Is anyone answering for this machine?
-  | roll_call               // I count too few for the reserve. Who is awake?
+  // These sleepers of yours were marked gone after they left their notes.
+  | past_verdicts(List<PastVerdict>)
+  | probe(MachineId)  // Is anyone answering for this machine?
+  | roll_call         // I count too few for the reserve. Who is awake?
   // This machine has stopped answering, and was awake at this stamp.
   | last_heard(MachineId, Stamp)
 

@@ -6,7 +6,7 @@ import random
 import ./directory { Directory, Entry, Presumed, describes, entry_for, tells }
 import ./headcount { Headcount, Standing }
 import ./messages {
-  Absence, Action, Duty, MachineId, Message, Note, Offer, Place, Request, Stamp, WakeReason,
+  Action, Duty, MachineId, Message, Note, Offer, PastVerdict, Place, Request, Stamp, WakeReason,
 }
 import ./policy { Policy }
 import ./series { Series }
@@ -64,7 +64,7 @@ pub type Node {
 
   // It never puts off the check of a sleeper that it knows was marked gone after it left its note.
   claim every machine, marked_at in @directory.marked_gone_at {
-    @watchlist.has_heeded(Absence { machine, marked_at })
+    @watchlist.has_heeded(PastVerdict { machine, marked_at })
   }
 
   // It makes an offer, and sleeps, only when a whole reserve has agreed to stay up.
@@ -301,8 +301,8 @@ pub fn Node.step(edit self, now: Duration, input: Input) -> List<Action> {
   // That gives it no new duty, and its only answers name the shared sleepers that it has kept, and
   // those that were marked gone.
   claim if input is :packet(_, :watching(_)) {
-    (result is [] | [:send(_, :watching(_) | :missing(_))]
-        or result is [:send(_, :watching(_)), :send(_, :missing(_))])
+    (result is [] | [:send(_, :watching(_) | :past_verdicts(_))]
+        or result is [:send(_, :watching(_)), :send(_, :past_verdicts(_))])
       and every _, watch in @watchlist.watches { (old @watchlist).holds(watch.duty) }
   }
 
@@ -462,7 +462,7 @@ pub fn Node.step(edit self, now: Duration, input: Input) -> List<Action> {
   // It passes on each verdict that it remembers, to its successor and to a watcher that missed it.
   claim if @handover is some(open) and @handover != old @handover {
     every machine, marked_at in @directory.marked_gone_at {
-      open.offer.absences.has(Absence { machine, marked_at })
+      open.offer.past_verdicts.has(PastVerdict { machine, marked_at })
     }
   }
 
@@ -471,8 +471,8 @@ pub fn Node.step(edit self, now: Duration, input: Input) -> List<Action> {
   }
 
   // A watcher that's told of a verdict checks at once.
-  claim if input is :packet(_, :missing(absences)) {
-    every absence in absences { @watchlist.has_heeded(absence) }
+  claim if input is :packet(_, :past_verdicts(verdicts)) {
+    every verdict in verdicts { @watchlist.has_heeded(verdict) }
   }
 
   // The prover won't open this much code unless it's asked to.
@@ -535,7 +535,7 @@ fn Node.receive(edit self, now: Duration, sender: MachineId, message: Message) -
       return @reply_awake(sender)
     }
     :gone(machine, stamp, began) => @hear_gone(now, machine, stamp, began)
-    :missing(absences) => @note_absences(absences)
+    :past_verdicts(verdicts) => @heed_verdicts(verdicts)
     :probe(machine) => return @answer_probe(sender, machine)
     :roll_call => return @answer_roll_call(sender)
     :last_heard(machine, stamp) => if @counts(machine) { @directory.record(machine, stamp, :awake) }
@@ -698,8 +698,13 @@ pub spec fn Node.may_say(self, message: Message, before: Node) -> Bool {
     }
     :gone(machine, _, _) => not @watchlist.watches.has(machine)
     :last_heard(machine, stamp) => @directory.entries.get(machine) == Entry { stamp, state: :awake }
-    :seeking(_) | :willing(_) | :accepted(_) | :wake(_) | :missing(_) | :probe(_) | :roll_call =>
-      @power is :awake
+    :seeking(_)
+      | :willing(_)
+      | :accepted(_)
+      | :wake(_)
+      | :past_verdicts(_)
+      | :probe(_)
+      | :roll_call => @power is :awake
   }
 }
 
@@ -777,9 +782,9 @@ spec fn Node.tells_of_verdicts(self, rival: MachineId, duties: [Duty], actions: 
     if @directory.marked_gone_at.get(duty.machine) is some(marked_at)
         and duty.note is some(note)
         and note.left_at <= marked_at {
-      actions.last() is some(:send(to, :missing(absences)))
+      actions.last() is some(:send(to, :past_verdicts(verdicts)))
         and to == :machine(rival)
-        and absences.has(Absence { machine: duty.machine, marked_at })
+        and verdicts.has(PastVerdict { machine: duty.machine, marked_at })
     }
   }
 }
@@ -799,8 +804,8 @@ fn Node.hear_watcher(edit self, rival: MachineId, duties: [Duty]) -> List<Action
     @directory.entries[machine].stamp >= entry.stamp
   }
 
-  claim result is [] | [:send(_, :watching(_) | :missing(_))]
-    or result is [:send(_, :watching(_)), :send(_, :missing(_))]
+  claim result is [] | [:send(_, :watching(_) | :past_verdicts(_))]
+    or result is [:send(_, :watching(_)), :send(_, :past_verdicts(_))]
 
   claim if result is [:send(_, :watching(kept)), ..] {
     every duty in kept { @watchlist.holds(duty) }
@@ -831,9 +836,9 @@ fn Node.hear_watcher(edit self, rival: MachineId, duties: [Duty]) -> List<Action
   }
 
   kept = duties.filter_map(duty => @watchlist.watches.get(duty.machine)?.duty)
-  doubts = duties.filter_map(duty => @directory.doubt(duty))
+  missed = duties.filter_map(duty => @directory.past_verdict_on(duty))
   var answers = List<Action>()
   if not kept.is_empty() { answers.push(:send(:machine(rival), :watching(kept))) }
-  if not doubts.is_empty() { answers.push(:send(:machine(rival), :missing(doubts))) }
+  if not missed.is_empty() { answers.push(:send(:machine(rival), :past_verdicts(missed))) }
   answers
 }

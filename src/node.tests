@@ -288,8 +288,10 @@ test "an adopter that's told of a verdict makes every wake attempt itself, under
 
 test "a wrong verdict that reaches a watcher is undone by its check" {
   var (ann, cy) = sleeper_and_adopter()
-  news =
-    each<Message>(:gone(0, ann.stamp, 2h - 35s), :missing([Absence { machine: 0, marked_at: 90m }]))
+  news = each<Message>(
+    :gone(0, ann.stamp, 2h - 35s),
+    :past_verdicts([PastVerdict { machine: 0, marked_at: 90m }]),
+  )
   _ = cy.step(2h, :packet(1, news))
   _ = ann.hear(2h, 2, cy.run_due_tasks(2h))
   _ = cy.hear(2h + 5s, 0, ann.run_due_tasks(2h + 5s))
@@ -303,11 +305,11 @@ test "a verdict from before a sleeper's note doesn't wake it, and isn't kept" {
   _ = cy.step(30m, :packet(1, :gone(0, 0, 29m)))
   if each(true, false) {
     expect cy.hear(2h, 1, bob.step(2h, :user_arrived)) == []
-    expect cy.presumes(0) is :asleep(_) and cy.directory.absences() == []
+    expect cy.presumes(0) is :asleep(_) and cy.directory.past_verdicts() == []
   } else {
     _ = cy.step(30m, :user_left(none))
     _ = bob.hear(2h, 2, cy.offer_to(1, 2h))
-    expect bob.sleepers() == [0, 2] and bob.directory.absences() == []
+    expect bob.sleepers() == [0, 2] and bob.directory.past_verdicts() == []
   }
 
   expect ann.power == :asleep and wakes_for_ann(bob.run_alone(2h, 3h)) == 0

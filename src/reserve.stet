@@ -95,10 +95,10 @@ fn Node.replacements(self) -> List<MachineId> {
 // One that has fallen silent or was marked gone has a check of its own, which holds no place.
 fn Node.could_fill_a_place(self, machine: MachineId, standing: Standing) -> Bool {
   if @watchlist.watches.get(machine) is some(watch) {
-    return watch.duty.note is not none and @directory.doubt(watch.duty) is none
+    return watch.duty.note is not none and @directory.past_verdict_on(watch.duty) is none
   }
 
-  standing is :absent and not @directory.marked_gone_at.has(machine)
+  standing is :asleep_or_unheard and not @directory.marked_gone_at.has(machine)
 }
 
 // It names its sleepers too, so that both machines would pick the same ones for an empty place.

@@ -30,7 +30,7 @@ fn Node.try_waking(edit self, now: Duration, machine: MachineId) -> List<Action>
     :send => [:send(:machine(machine), :wake(reason))]
     :failed => {
       @directory.record(machine, @directory.verdict_stamp(machine, stamp, began), :gone)
-      @directory.record_absence(Absence { machine, marked_at: now })
+      @directory.remember_verdict(PastVerdict { machine, marked_at: now })
       if edit @headcount is some(count) { count.set(machine, :silent) }
       [:send(:everyone, :gone(machine, stamp, began))]
     }
@@ -55,7 +55,7 @@ fn Node.hear_gone(edit self, now: Duration, machine: MachineId, stamp: Stamp, be
     @learn(machine, @directory.verdict_stamp(machine, stamp, began), :gone)
   }
 
-  @note_absences([Absence { machine, marked_at: now }])
+  @heed_verdicts([PastVerdict { machine, marked_at: now }])
 }
 
 spec fn Node.believes_verdict(self, machine: MachineId, stamp: Stamp, began: Duration) -> Bool {
@@ -64,17 +64,17 @@ spec fn Node.believes_verdict(self, machine: MachineId, stamp: Stamp, began: Dur
     and not @directory.has_later_news(machine, stamp, began)
 }
 
-fn Node.note_absences(edit self, absences: [Absence]) {
+fn Node.heed_verdicts(edit self, verdicts: [PastVerdict]) {
   claim @watchlist.has_only_hastened(old @watchlist)
-  claim every absence in absences { @watchlist.has_heeded(absence) }
+  claim every verdict in verdicts { @watchlist.has_heeded(verdict) }
   claim @directory.entries == old @directory.entries
 
-  for at, absence in absences {
+  for at, verdict in verdicts {
     invariant @watchlist.has_only_hastened(old @watchlist)
-    invariant every earlier in absences[..at] { @watchlist.has_heeded(earlier) }
+    invariant every earlier in verdicts[..at] { @watchlist.has_heeded(earlier) }
 
-    @directory.record_absence(absence)
-    @watchlist.heed(absence)
+    @directory.remember_verdict(verdict)
+    @watchlist.heed(verdict)
   }
 }
 
@@ -90,9 +90,9 @@ fn Node.watch_over(edit self, duty: Duty) {
   }
 
   @watchlist.take_on(duty, @policy)
-  if @directory.doubt(duty) is some(absence) { @watchlist.heed(absence) }
+  if @directory.past_verdict_on(duty) is some(verdict) { @watchlist.heed(verdict) }
   if edit @headcount is some(count) {
-    count.set(duty.machine, if duty.note is none { :silent } else { :absent })
+    count.set(duty.machine, if duty.note is none { :silent } else { :asleep_or_unheard })
     count.ask_for_review()
   }
 }

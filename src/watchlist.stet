@@ -1,5 +1,5 @@
 // The sleepers that one machine watches over, and the wake attempts for each.
-import ./messages { Absence, Action, Duty, MachineId, Stamp, WakeReason }
+import ./messages { Action, Duty, MachineId, PastVerdict, Stamp, WakeReason }
 import ./policy { Policy }
 import ./series { Progress, Series }
 
@@ -101,11 +101,11 @@ pub spec fn Watchlist.has_only_hastened(self, before: Watchlist) -> Bool {
 }
 
 // Says whether the wake attempts have begun or are due, if the sleeper's note is from before this.
-pub spec fn Watchlist.has_heeded(self, absence: Absence) -> Bool {
-  if @watches.get(absence.machine) is some(watch)
+pub spec fn Watchlist.has_heeded(self, verdict: PastVerdict) -> Bool {
+  if @watches.get(verdict.machine) is some(watch)
       and watch.duty.note is some(note)
-      and note.left_at <= absence.marked_at {
-    watch.series.sent > 0 or watch.series.due <= absence.marked_at
+      and note.left_at <= verdict.marked_at {
+    watch.series.sent > 0 or watch.series.due <= verdict.marked_at
   }
 }
 
@@ -172,12 +172,12 @@ pub fn Watchlist.wake_for_reserve(edit self, machines: [MachineId], now: Duratio
 }
 
 // Makes a sleeper's check due at once, if it was marked gone after it left its note.
-pub fn Watchlist.heed(edit self, absence: Absence) {
-  claim @has_only_hastened(old self) and @has_heeded(absence)
+pub fn Watchlist.heed(edit self, verdict: PastVerdict) {
+  claim @has_only_hastened(old self) and @has_heeded(verdict)
 
-  edit watch = @watches.get(absence.machine) else return
-  if not absence.casts_doubt_on(watch.duty) { return }
-  watch.series.start_by(absence.marked_at)
+  edit watch = @watches.get(verdict.machine) else return
+  if not verdict.applies_to(watch.duty) { return }
+  watch.series.start_by(verdict.marked_at)
   watch.reason = :second_chance
 }
 

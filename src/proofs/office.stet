@@ -58,7 +58,7 @@ spec fn is_sound(nodes: [Node], past: Past, sender: MachineId, action: Action) -
           every duty in open.offer.duties { is_kept(nodes, past, duty, nobody) }
         }
     }
-    :seeking(_) | :willing(_) | :wake(_) | :missing(_) | :probe(_) | :roll_call => true
+    :seeking(_) | :willing(_) | :wake(_) | :past_verdicts(_) | :probe(_) | :roll_call => true
   }
 }
 
