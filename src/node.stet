@@ -32,7 +32,7 @@ pub type Node {
   pub readonly policy: Policy,
   services: List<Text>,
   pub readonly power: Power = :awake,
-  is_wanted: Bool = false,  // whether a wake packet for a request has come in its latest resume
+  is_woken_for_request: Bool = false,  // by any wake packet in its latest resume
   pub readonly stamp: Stamp = 0,
   pub readonly is_in_use: Bool = false,
   expected_use: Duration? = none,
@@ -168,12 +168,18 @@ pub fn Node.step(edit self, now: Duration, input: Input) -> List<Action> {
   // A waking is for a request if one of the wake packets in its resume was. Such a waking waits for
   // `reply_wait` too, and no other does.
   claim if @power is :resuming(_) {
-    @is_wanted
-      == (input is :packet(_, :wake(:request)) or (old @power is :resuming(_) and old @is_wanted))
+    @is_woken_for_request
+      == (input is :packet(_, :wake(:request))
+        or (old @power is :resuming(_) and old @is_woken_for_request))
   }
 
   claim if input is :tick and old @power is :resuming(_) and @power is :awake {
-    wait = if old @is_wanted { max(@policy.linger, @policy.reply_wait) } else { @policy.linger }
+    wait = if old @is_woken_for_request {
+      max(@policy.linger, @policy.reply_wait)
+    } else {
+      @policy.linger
+    }
+
     @drowsy_at == max(old @drowsy_at, now + wait)
   }
 
@@ -486,7 +492,7 @@ pub fn Node.step(edit self, now: Duration, input: Input) -> List<Action> {
     :tick => @tick(now)
     :packet(sender, message) => {
       if @power is :awake { return @receive(now, sender, message) }
-      if message is :wake(reason) { @resume(now, reason) }
+      if message is :wake(reason) { @start_resume(now, reason) }
       []
     }
     :request(request) => if @power is :awake { @answer(now, request) } else { [] }
@@ -544,7 +550,15 @@ fn Node.receive(edit self, now: Duration, sender: MachineId, message: Message) -
   []
 }
 
-type Task = resume | hello | seek | wake(MachineId) | probe_round | probe(MachineId) | reserve
+type Task =
+  | finish_resume
+  | hello
+  | seek
+  | wake(MachineId)
+  | probe_round
+  | probe(MachineId)
+  | reserve
+
 data Alarm { at: Duration, task: Task }
 
 fn sooner(first: Alarm, second: Alarm) -> Alarm {
@@ -557,7 +571,7 @@ fn Node.next_task(self) -> Alarm? {
       and (first.at < @next_hello or first == Alarm { at: @next_hello, task: :hello })
   }
 
-  if @power is :resuming(until) { return Alarm { at: until, task: :resume } }
+  if @power is :resuming(until) { return Alarm { at: until, task: :finish_resume } }
   if @power is not :awake { return none }
 
   var next = Alarm { at: @next_hello, task: :hello }
@@ -602,12 +616,7 @@ fn Node.tick(edit self, now: Duration) -> List<Action> {
   if now < next.at { return [] }
 
   match next.task {
-    :resume => {
-      @power = :awake
-      @stay_up_until(now + @policy.linger)
-      if @is_wanted { @stay_up_until(now + @policy.reply_wait) }  // The client's next try is due.
-      @hello(now)
-    }
+    :finish_resume => @finish_resume(now)
     :hello => @hello(now)
     :seek => @seek_successor(now)
     :wake(machine) => @try_waking(now, machine)
@@ -623,13 +632,22 @@ fn Node.tick(edit self, now: Duration) -> List<Action> {
 }
 
 // Starts a sleeper's resume. A request that catches up with one makes it a waking for that too.
-fn Node.resume(edit self, now: Duration, reason: WakeReason) {
+fn Node.start_resume(edit self, now: Duration, reason: WakeReason) {
   if @power is :asleep {
     @power = :resuming(now + @policy.resume_time)
-    @is_wanted = false
+    @is_woken_for_request = false
   }
 
-  if reason is :request { @is_wanted = true }
+  if reason is :request { @is_woken_for_request = true }
+}
+
+fn Node.finish_resume(edit self, now: Duration) -> List<Action> {
+  @power = :awake
+  @stay_up_until(now + @policy.linger)
+
+  // The client's next try is due by then.
+  if @is_woken_for_request { @stay_up_until(now + @policy.reply_wait) }
+  @hello(now)
 }
 
 fn Node.stay_up_until(edit self, time: Duration) {

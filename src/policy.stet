@@ -6,7 +6,7 @@ pub type Attempts = Count
 
 pub data Policy {
   idle_after: Interval = 10m,      // from the last use until the machine wants to sleep
-  linger: Interval = 1m,           // how long it stays up after being woken for nothing
+  linger: Interval = 1m,           // how long it stays up after any wake packet, at the least
   resume_time: Interval = 5s,      // from a wake packet until the machine can answer
   handover_retry: Interval = 15s,  // between tries at finding a successor
   hello_every: Interval = 5m,      // between an awake machine's announcements

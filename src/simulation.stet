@@ -165,7 +165,7 @@ fn Simulation.step(edit self, id: MachineId, input: Input, asker: Size? = none) 
   was_asleep = @office.nodes[id].power is :asleep
   actions = @office.step(@now, id, input)
   @history.observe(@now, @office.nodes[id], actions)
-  if was_asleep and input is :packet(_, :wake(reason)) and not @is_wanted(id) {
+  if was_asleep and input is :packet(_, :wake(reason)) and not @has_waiting_client(id) {
     @history.add_needless_waking(id, reason)
   }
 
@@ -184,7 +184,7 @@ fn Simulation.step(edit self, id: MachineId, input: Input, asker: Size? = none) 
 }
 
 // Says whether some client is waiting for a service that the machine has.
-fn Simulation.is_wanted(self, id: MachineId) -> Bool {
+fn Simulation.has_waiting_client(self, id: MachineId) -> Bool {
   @asking.any(index => {
     request = @plan.demands[index].request
     request.machine == id

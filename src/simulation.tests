@@ -163,17 +163,18 @@ test "the seed reaches the network, and not just the machines" {
   expect delays[0] != delays[1]
 }
 
-test "a machine is wanted only while a client waits for a service that it has" {
-  (request, is_wanted) = each(("desk ssh", true), ("desk web", false), ("spare ssh", false))
+test "a client counts as waiting for a machine only if that has the service, and until it's served" {
+  (request, has_waiting_client) =
+    each(("desk ssh", true), ("desk web", false), ("spare ssh", false))
   text = "{server_and_desk}\nmachine spare ssh\nrequest {request} day 1 00:00"
   var world = Simulation.new(scenario.parse(text))
-  expect not world.is_wanted(1)
+  expect not world.has_waiting_client(1)
 
   world.handle(:client_turn(0))
-  expect world.is_wanted(1) == is_wanted
+  expect world.has_waiting_client(1) == has_waiting_client
 
   world.handle(:answer(0, 1, :served))
-  expect not world.is_wanted(1)
+  expect not world.has_waiting_client(1)
 }
 
 test "routine checks are needless wakings, and a waking on demand isn't" {
