@@ -25,11 +25,6 @@ pub proof fn one_of_two_drowsy_machines_stays_up(first: Node, second: Node, now:
   claim first.would_relieve(second.id, now) != second.would_relieve(first.id, now)
 }
 
-// An office that's no larger than its reserve never sleeps, so there's no use in asking.
-fn Node.is_always_needed(self) -> Bool {
-  @policy.has_reserve() and @directory.entries.size <= @policy.keep_awake
-}
-
 fn Node.seek_successor(edit self, now: Duration) -> List<Action> {
   proved require @power is :awake
 

@@ -43,7 +43,7 @@ pub type Node {
   pub readonly backers: Set<MachineId> = Set(),  // those that have agreed to stay up for it
   saw_spare: Bool = false,  // at its last try, if it has been drowsy ever since
   probes: Map<MachineId, Series> = Map(),  // those that have had no answer yet
-  headcount: Headcount?,  // none if there's no reserve, or no machine to spare for it
+  headcount: Headcount?,  // only kept if the policy `can_refill_reserve`
   rng: random.Rng,
   drowsy_at: Duration,
   next_seek: Duration = 0s,
@@ -100,7 +100,7 @@ pub fn Node.new(
     services,
     directory: Directory.new(machine_count),
     watchlist: Watchlist.new(),
-    headcount: if policy.has_reserve() and machine_count > policy.keep_awake {
+    headcount: if policy.can_refill_reserve(machine_count) {
       Headcount.new(id, machine_count, policy.keep_awake)
     } else {
       none
@@ -576,7 +576,8 @@ fn Node.next_task(self) -> Alarm? {
 
   var next = Alarm { at: @next_hello, task: :hello }
   next = sooner(next, Alarm { at: @next_probe_round, task: :probe_round })
-  if not @is_in_use and not @has_series_to_finish() and not @is_always_needed() {
+  can_ever_sleep = not @policy.reserves_whole_office(@directory.entries.size)
+  if can_ever_sleep and not @is_in_use and not @has_series_to_finish() {
     next = sooner(next, Alarm { at: max(@drowsy_at, @next_seek), task: :seek })
   }
 

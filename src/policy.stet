@@ -22,3 +22,13 @@ pub data Policy {
 
 // One machine stays up in any case, to watch the rest, so the reserve's rules begin at two.
 pub fn Policy.has_reserve(self) -> Bool { @keep_awake >= 2 }
+
+// An office that's no larger than its reserve never sleeps.
+pub fn Policy.reserves_whole_office(self, machine_count: Size) -> Bool {
+  @has_reserve() and machine_count <= @keep_awake
+}
+
+// Any larger office has sleepers to refill its reserve with.
+pub fn Policy.can_refill_reserve(self, machine_count: Size) -> Bool {
+  @has_reserve() and machine_count > @keep_awake
+}
