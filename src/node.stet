@@ -851,7 +851,7 @@ fn Node.hear_watcher(edit self, rival: MachineId, duties: [Duty]) -> List<Action
     invariant @directory.has_only_learned(old @directory, duties)
 
     @learn(duty.machine, duty.stamp, :asleep(duty.note))
-    _ = @watchlist.meet(@id, rival, duty)
+    @watchlist.meet(@id, rival, duty)
   }
 
   kept = duties.filter_map(duty => @watchlist.watches.get(duty.machine)?.duty)

@@ -2,7 +2,6 @@
 
 pub type Interval = Duration where it > 0s
 pub type Count = Int where it >= 1
-pub type Attempts = Count
 
 pub data Policy {
   idle_after: Interval = 10m,      // from the last use until the machine wants to sleep
@@ -14,10 +13,10 @@ pub data Policy {
   check_every: Interval = 6h,      // the longest that a machine sleeps without a wake-up check
   overdue_after: Interval = 15m,   // how far past its expected waking time it's checked
   reply_wait: Interval = 3s,       // how long each attempt waits for an answer
-  probe_attempts: Attempts = 8,
-  wake_attempts: Attempts = 10,
-  request_attempts: Attempts = 20,  // how often a client asks before it gives up
-  keep_awake: Count = 1,            // how many machines stay awake, as a reserve
+  probe_attempts: Count = 8,
+  wake_attempts: Count = 10,
+  request_attempts: Count = 20,  // how often a client asks before it gives up
+  keep_awake: Count = 1,         // how many machines stay awake, as a reserve
 }
 
 // One machine stays up in any case, to watch the rest, so the reserve's rules begin at two.

@@ -1,5 +1,5 @@
 // A series of attempts to reach a machine. Its owner drops it as soon as the machine answers.
-import ./policy { Attempts, Interval }
+import ./policy { Count, Interval }
 
 pub type Series {
   pub readonly start: Duration,  // when the first attempt was sent, or until then, its planned time
@@ -12,12 +12,7 @@ pub type Progress = wait | send | failed
 
 pub fn Series.starting_at(start: Duration) -> Series { Series { start, sent: 0, due: start } }
 
-pub fn Series.advance(
-  edit self,
-  now: Duration,
-  attempts: Attempts,
-  reply_wait: Interval,
-) -> Progress {
+pub fn Series.advance(edit self, now: Duration, attempts: Count, reply_wait: Interval) -> Progress {
   // It fails only when every attempt has been sent, and the last has had its time.
   claim (result == :failed) == (old @sent >= attempts and now >= old @due)
   claim (result == :wait) == (now < old @due)

@@ -14,8 +14,6 @@ pub spec fn Watch.verdict(self) -> Action {
 pub type Watchlist { pub readonly watches: Map<MachineId, Watch> }
   claim every machine, watch in @watches { watch.duty.machine == machine }
 
-pub type Meeting = no_conflict | stay | give_way
-
 pub fn Watchlist.new() -> Watchlist { Watchlist { watches: Map() } }
 
 // The time of a check follows from the note alone, so a handover can't postpone it.
@@ -129,12 +127,9 @@ pub fn Watchlist.release_before(edit self, machine: MachineId, stamp: Stamp) {
 }
 
 // Settles who keeps a sleeper, when this list's `owner` hears that `rival` is watching it too.
-pub fn Watchlist.meet(edit self, owner: MachineId, rival: MachineId, rival_duty: Duty) -> Meeting {
-  watch = @watches.get(rival_duty.machine) else return :no_conflict
-  if outranks(owner, watch.duty, rival, rival_duty) { return :stay }
-
-  @watches.swap_remove(rival_duty.machine)
-  :give_way
+pub fn Watchlist.meet(edit self, owner: MachineId, rival: MachineId, rival_duty: Duty) {
+  watch = @watches.get(rival_duty.machine) else return
+  if not outranks(owner, watch.duty, rival, rival_duty) { @watches.swap_remove(rival_duty.machine) }
 }
 
 pub fn Watchlist.wake_on_demand(edit self, machine: MachineId, now: Duration) {
@@ -214,7 +209,7 @@ pub fn exactly_one_stays(
 
   first_duty = first.watches[sleeper].duty
   second_duty = second.watches[sleeper].duty
-  _ = first.meet(first_owner, second_owner, second_duty)
-  _ = second.meet(second_owner, first_owner, first_duty)
+  first.meet(first_owner, second_owner, second_duty)
+  second.meet(second_owner, first_owner, first_duty)
   first.watches.has(sleeper) != second.watches.has(sleeper)
 }

@@ -31,8 +31,8 @@ test "of two watchers that meet, one stays and the other gives way" {
   theirs = duty(stamp: each(1..=3), term: each(0..=2))
   ours = duty(stamp: 2, term: 1)
   var first = list_with(ours), second = list_with(theirs)
-  outcomes = [first.meet(1, 2, theirs), second.meet(2, 1, ours)]
-  expect outcomes == [:stay, :give_way] or outcomes == [:give_way, :stay]
+  first.meet(1, 2, theirs)
+  second.meet(2, 1, ours)
   expect first.watches.size + second.watches.size == 1
 }
 
