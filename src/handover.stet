@@ -19,12 +19,6 @@ fn Node.would_relieve(self, neighbor: MachineId, now: Duration) -> Bool {
   not @is_drowsy(now) or @id < neighbor
 }
 
-pub proof fn one_of_two_drowsy_machines_stays_up(first: Node, second: Node, now: Duration) {
-  require first.id != second.id, first.is_drowsy(now), second.is_drowsy(now)
-
-  claim first.would_relieve(second.id, now) != second.would_relieve(first.id, now)
-}
-
 fn Node.seek_successor(edit self, now: Duration) -> List<Action> {
   proved require @power is :awake
 

@@ -1,5 +1,5 @@
-// Two machines that follow `step` agree on which of them stays. These functions carry the packets
-// between the two, and are only here to be proved, for any states that the machines may be in.
+// Two machines agree on which of them stays. These functions are only here to be proved, for any
+// states that the machines may be in.
 part of node
 
 // One watcher names a sleeper that both have, in any list of its duties. If that packet and its
@@ -32,6 +32,25 @@ pub fn two_watchers_agree(
   }
 
   first.watchlist.watches.has(sleeper) != second.watchlist.watches.has(sleeper)
+}
+
+// `two_watchers_agree` leaves out packets that cross. Here each watcher has named its duty before
+// it hears the other's, and still exactly one of them is left watching.
+pub fn exactly_one_stays(
+  first_owner: MachineId,
+  take first: Watchlist,
+  second_owner: MachineId,
+  take second: Watchlist,
+  sleeper: MachineId,
+) -> Bool {
+  require first_owner != second_owner, first.watches.has(sleeper), second.watches.has(sleeper)
+  claim result
+
+  first_duty = first.watches[sleeper].duty
+  second_duty = second.watches[sleeper].duty
+  first.meet(first_owner, second_owner, second_duty)
+  second.meet(second_owner, first_owner, first_duty)
+  first.watches.has(sleeper) != second.watches.has(sleeper)
 }
 
 // Two drowsy machines with no reserve to keep offer their sleepers to each other at once. If every
@@ -67,4 +86,12 @@ pub fn two_drowsy_machines_agree(take first: Node, take second: Node, now: Durat
   }
 
   (first.power, second.power) is (:awake, :asleep) | (:asleep, :awake)
+}
+
+// `two_drowsy_machines_agree` leaves out a reserve, and offers that are already open. With those
+// too, exactly one of two drowsy machines is willing to stay up for the other.
+pub proof fn one_of_two_drowsy_machines_stays_up(first: Node, second: Node, now: Duration) {
+  require first.id != second.id, first.is_drowsy(now), second.is_drowsy(now)
+
+  claim first.would_relieve(second.id, now) != second.would_relieve(first.id, now)
 }

@@ -194,22 +194,3 @@ pub fn Watchlist.try_waking(
 }
 
 pub fn Watchlist.duties(self) -> List<Duty> { @watches.map((_, watch) => watch.duty) }
-
-// Two watchers of one sleeper always agree, whatever their lists hold. Each hears the other's duty,
-// and exactly one of them is left watching. This is only here to be proved.
-pub fn exactly_one_stays(
-  first_owner: MachineId,
-  take first: Watchlist,
-  second_owner: MachineId,
-  take second: Watchlist,
-  sleeper: MachineId,
-) -> Bool {
-  require first_owner != second_owner, first.watches.has(sleeper), second.watches.has(sleeper)
-  claim result
-
-  first_duty = first.watches[sleeper].duty
-  second_duty = second.watches[sleeper].duty
-  first.meet(first_owner, second_owner, second_duty)
-  second.meet(second_owner, first_owner, first_duty)
-  first.watches.has(sleeper) != second.watches.has(sleeper)
-}
