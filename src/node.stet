@@ -746,9 +746,6 @@ fn Node.learn(edit self, machine: MachineId, stamp: Stamp, state: Presumed) {
   @watchlist.release_before(machine, stamp)
   if edit @headcount is some(count) {
     count.hear(machine, Entry { stamp, state }, @directory.entries[machine])
-
-    // One that counts has to answer for itself, or a watcher with an old note could hide its crash.
-    if count.counts(machine) and state is not :awake { return }
   }
 
   @end_probe(machine, stamp, state)

@@ -504,6 +504,18 @@ test "a watcher with an old note doesn't hide the crash of a machine that's reli
   expect last.headcount?.counts(0) == false and last.probes.has(1)
 }
 
+test "a replacement that's held by an earlier note is woken for the reserve, and isn't probed" {
+  var cy = Node.new(2, 3, [], Policy { keep_awake: 2 }, seed: 1)
+  _ = cy.step(0s, :packet(0, :awake(5)))
+  duties = List.filled_by(2, machine => Duty { machine, stamp: 3, note: note_from(0s) })
+  _ = cy.step(0s, :packet(1, :offer(Offer { stamp: 3, duties })))
+
+  // This is before the first random round.
+  sent = cy.run_alone(0s, 30s)
+  expect sent.has(:send(:machine(0), :wake(:reserve)))
+  expect not sent.any(action => action is :send(_, :probe(_)))
+}
+
 test "a machine stops counting when another finds it silent, under any stamp" {
   var ann = one_of_five(0)
   _ = ann.step(0s, :packet(1, :awake(5)))

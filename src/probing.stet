@@ -19,10 +19,24 @@ fn Node.start_probe_round(edit self, now: Duration) {
   machine_count = @directory.entries.size
   for _ in 0..machine_count.ceil_div(@directory.awake_count()) {
     target = @rng.below(machine_count)
-    if target != @id and not @accounts_for(target) and not @probes.has(target) {
-      @probes[target] = Series.starting_at(now)
-    }
+    if target != @id and not @accounts_for(target) { @start_probe(now, target) }
   }
+}
+
+// The reserve's probes skip all this machine's sleepers, even those that it holds by an earlier
+// note. A random round probes those to learn whether they died awake. But the reserve only needs
+// someone to be able to wake them, and this machine already can.
+fn Node.probe_unless_watching(edit self, now: Duration, targets: [MachineId]) {
+  for target in targets {
+    if not @watchlist.watches.has(target) { @start_probe(now, target) }
+  }
+}
+
+// A series that's under way keeps its pace.
+fn Node.start_probe(edit self, now: Duration, target: MachineId) {
+  proved require @may_probe(target)
+
+  if not @probes.has(target) { @probes[target] = Series.starting_at(now) }
 }
 
 // Says whether `machine` is one of its sleepers, and not just by a note from an earlier sleep.
@@ -37,6 +51,7 @@ spec fn Node.may_probe(self, machine: MachineId) -> Bool {
   }
 }
 
+// Any news of a machine answers a probe for it, except an earlier note, which could hide its crash.
 fn Node.end_probe(edit self, machine: MachineId, stamp: Stamp, news: Presumed) {
   if not @directory.is_earlier_note(machine, stamp, news) { @probes.swap_remove(machine) }
 }

@@ -9,7 +9,7 @@ fn Node.counts(self, machine: MachineId) -> Bool {
 
 // Random probes could take too long to find that one of these has crashed.
 fn Node.probe_reserve(edit self, now: Duration) {
-  if @headcount is some(count) { @start_probes(now, count.to_probe()) }
+  if @headcount is some(count) { @probe_unless_watching(now, count.to_probe()) }
 }
 
 // A replacement's watcher may have crashed since the last round. And if there are too few sleepers,
@@ -20,15 +20,7 @@ fn Node.review_empty_places(edit self, now: Duration) {
   count.ask_for_review()
   if found < count.empty_places() {
     uncounted = count.uncounted()
-    @start_probes(now, uncounted)
-  }
-}
-
-fn Node.start_probes(edit self, now: Duration, targets: [MachineId]) {
-  for target in targets {
-    if not @watchlist.watches.has(target) and not @probes.has(target) {
-      @probes[target] = Series.starting_at(now)
-    }
+    @probe_unless_watching(now, uncounted)
   }
 }
 
@@ -61,7 +53,7 @@ fn Node.tend_reserve(edit self, now: Duration) -> List<Action> {
 
   // The probes find any that have lost their watcher.
   chosen = @replacements()
-  @start_probes(now, chosen)
+  @probe_unless_watching(now, chosen)
   if is_short { @watchlist.wake_for_reserve(chosen, now) }
   if calls_roll { [:send(:everyone, :roll_call)] } else { [] }
 }
