@@ -2,7 +2,7 @@
 import time
 import ./messages { MachineId, Request }
 import ./policy { Count, Interval, Policy }
-import ./schedule { Days, Rule, Schedule, Span, day, parse_day, parse_time_of_day }
+import ./schedule { Days, Schedule, Span, Timetable, day, parse_day, parse_time_of_day }
 
 pub type Percent = F64 where 0.0 <= it <= 100.0, "must be from 0 to 100"
 
@@ -11,7 +11,7 @@ pub data Machine {
   services: List<Text>,
   usage: Schedule = Schedule {},
   outages: Schedule = Schedule {},
-  presses: Schedule = Schedule {},  // of its sleep button, as spans with no length
+  presses: Timetable = Timetable {},  // of its sleep button
 }
 
 pub data Demand { at: Duration, request: Request }
@@ -74,26 +74,32 @@ fn Scenario.add_line(edit self, words: [Str]) {
     ["use", name, "day", number, hours] => {
       (from, length) = read_hours(hours)
       start = read_day(number) + from
-      @add_use(name, :once(Span { start, end: start + length }))
+      @machine(name).usage.rules.push(:once(Span { start, end: start + length }))
     }
     ["use", name, repeat, hours] => {
       days = read_days(repeat)
       (from, length) = read_hours(hours)
-      @add_use(name, :repeated(days, from, length))
+      @machine(name).usage.rules.push(:repeated(days, from, length))
     }
     ["sleep", name, "day", number, clock] => {
-      at = read_clock(clock) + read_day(number)
-      @add_press(name, :once(Span { start: at, end: at }))
+      // This isn't `read_time`, since a bad time is reported before a bad day, as in a `use` line.
+      time_of_day = read_clock(clock)
+      at = read_day(number) + time_of_day
+      @machine(name).presses.occasions.push(:once(at))
     }
     ["sleep", name, repeat, clock] => {
-      @add_press(name, :repeated(read_days(repeat), read_clock(clock), 0s))
+      days = read_days(repeat)
+      time_of_day = read_clock(clock)
+      @machine(name).presses.occasions.push(:repeated(days, time_of_day))
     }
     ["down", name, "day", number, clock] => {
-      @add_outage(name, Span { start: read_time(number, clock), end: none })
+      start = read_time(number, clock)
+      @machine(name).outages.rules.push(:once(Span { start, end: none }))
     }
     ["down", name, "day", number, clock, "for", length] => {
       start = read_time(number, clock)
-      @add_outage(name, Span { start, end: start + read_interval(length) })
+      end = start + read_interval(length)
+      @machine(name).outages.rules.push(:once(Span { start, end }))
     }
     ["request", name, service, "day", number, clock] => {
       request = Request { machine: @find(name), service }
@@ -121,20 +127,7 @@ fn Scenario.find(self, name: Str) -> MachineId {
     else fail BadLine { message: "no earlier line adds a machine named {name}" }
 }
 
-fn Scenario.add_use(edit self, name: Str, rule: Rule) {
-  id = @find(name)
-  @machines[id].usage.rules.push(rule)
-}
-
-fn Scenario.add_press(edit self, name: Str, rule: Rule) {
-  id = @find(name)
-  @machines[id].presses.rules.push(rule)
-}
-
-fn Scenario.add_outage(edit self, name: Str, span: Span) {
-  id = @find(name)
-  @machines[id].outages.rules.push(:once(span))
-}
+fn Scenario.machine(self, name: Str) -> edit Machine fails BadLine { @machines[@find(name)] }
 
 fn set(edit rules: Policy, setting: Str, value: Str) {
   match setting {

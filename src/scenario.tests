@@ -1,3 +1,5 @@
+import ./schedule { Occasion, Rule }
+
 const every_kind_of_line = """
   # An office
   run 2d
@@ -26,10 +28,10 @@ test "every kind of line is read" {
     :once(Span { start: 36h + 30s, end: none }),
   ]
 
-  press_rules: List<Rule> = [
-    :repeated(:weekdays, 17h, 0s),
-    :once(Span { start: 41h, end: 41h }),
-    :repeated(:daily, 22h + 30m + 15s, 0s),
+  occasions: List<Occasion> = [
+    :repeated(:weekdays, 17h),
+    :once(41h),
+    :repeated(:daily, 22h + 30m + 15s),
   ]
 
   expect parse(every_kind_of_line) == Scenario {
@@ -38,7 +40,7 @@ test "every kind of line is read" {
         name: "ann",
         services: ["ssh", "files"],
         usage: Schedule { rules: usage_rules },
-        presses: Schedule { rules: press_rules },
+        presses: Timetable { occasions },
       },
       Machine { name: "bob", services: [], outages: Schedule { rules: outage_rules } },
     ],

@@ -1,12 +1,21 @@
-// Times in a run, and the spans of time when a machine is in use or down. A time is a Duration from
-// the start of the run, which is midnight at the start of day 1, a Monday.
+// When things happen in a run. A Schedule has spans of time, such as uses and outages, and a
+// Timetable has moments, such as presses of a sleep button. A time is a Duration from the start of
+// the run, which is midnight at the start of day 1, a Monday.
 
 pub const day = 24h
 
+pub type Days = daily | weekdays
+
+// Returns the start of the first of these days whose index is `earliest` or more. Day 1 has
+// index 0.
+fn Days.first_from(self, earliest: Int) -> Duration {
+  var index = earliest
+  while self is :weekdays and index.floor_mod(7) >= 5 { index += 1 }
+  day * index
+}
+
 // A span with no end lasts for good.
 pub data Span { start: Duration, end: Duration? }
-
-pub type Days = daily | weekdays
 
 pub type Rule = once(Span) | repeated(days: Days, time_of_day: Duration, length: Duration)
 
@@ -21,12 +30,34 @@ fn Rule.next(self, now: Duration) -> Span? {
   match self {
     :once(span) => if span.end is some(end) and end <= now { none } else { span }
     :repeated(days, time_of_day, length) => {
-      // Day 1 has index 0. A span from the Sunday before it may run into its morning.
+      // A span from the Sunday before day 1 may run into its morning.
       sunday_end = time_of_day + length - day
-      var index = if now < sunday_end { -1 } else { (now - sunday_end) / day }
-      while days is :weekdays and index.floor_mod(7) >= 5 { index += 1 }
-      start = day * index + time_of_day
+      index = if now < sunday_end { -1 } else { (now - sunday_end) / day }
+      start = days.first_from(index) + time_of_day
       Span { start, end: start + length }
+    }
+  }
+}
+
+pub type Occasion = once(at: Duration) | repeated(days: Days, time_of_day: Duration)
+
+pub data Timetable { occasions: List<Occasion> = [] }
+
+// Returns the first moment after `previous`, or with none, the first in the run.
+pub fn Timetable.next(self, previous: Duration?) -> Duration? {
+  @occasions.filter_map(occasion => occasion.next(previous)).min()
+}
+
+fn Occasion.next(self, previous: Duration?) -> Duration? {
+  match self {
+    :once(at) => if previous is some(time) and at <= time { none } else { at }
+    :repeated(days, time_of_day) => {
+      index = match previous {
+        some(time) => (time - (time_of_day - day)) / day
+        none => if time_of_day == day { -1 } else { 0 }  // The run starts at 24:00 on a Sunday.
+      }
+
+      days.first_from(index) + time_of_day
     }
   }
 }

@@ -53,3 +53,22 @@ test "a repeated rule matches a list of its days" (
   rule: Rule = :repeated(days, 1h * start, 1h * length)
   expect rule.next(1h * hour) == Span { start: 1h * from, end: 1h * until }
 }
+
+test "a timetable gives each of its moments once, in order, from the start of the run" {
+  (days, hour, once) = (each(Days.all), each(0, 9, 24), each(0, 9, 130))
+
+  // The list begins on the Sunday before the run.
+  repeats = List
+    .filled_by(21, index => index)
+    .filter(index => days == :daily or 1 <= index % 7 <= 5)
+    .map(index => 24 * (index - 1) + hour)
+  var hours = (repeats + [once]).filter(at => at >= 0).sorted()
+  hours.dedup()
+
+  timetable = Timetable { occasions: [:once(1h * once), :repeated(days, 1h * hour)] }
+  var previous: Duration? = none
+  for at in hours {
+    previous = timetable.next(previous)
+    expect previous == 1h * at
+  }
+}

@@ -47,11 +47,7 @@ fn Simulation.new(plan: Scenario) -> Simulation {
   for id in 0..count {
     agenda.add(0s, :outage(id))
     agenda.add(0s, :usage(id))
-
-    // A press is over as soon as it starts, so this looks from just before the run.
-    if plan.machines[id].presses.next(-1us) is some(first) {
-      agenda.add(first.start, :press_due(id))
-    }
+    if plan.machines[id].presses.next(previous: none) is some(at) { agenda.add(at, :press_due(id)) }
   }
 
   for index, demand in plan.demands {
@@ -98,7 +94,7 @@ fn Simulation.handle(edit self, event: Event) {
     :press_due(id) => {
       // This puts the press behind any use or outage that ends now, which is already on the agenda.
       @agenda.add(@now, :press(id))
-      if @plan.machines[id].presses.next(@now) is some(next) { @agenda.add(next.start, event) }
+      if @plan.machines[id].presses.next(previous: @now) is some(at) { @agenda.add(at, event) }
     }
     :press(id) => @step(id, :sleep_pressed)
     :alarm(id) => if @alarms[id] == @now {

@@ -777,9 +777,7 @@ fn with_presses(take plan: Scenario) -> Scenario {
     }
 
     for at in times {
-      if rng.chance(0.7) {
-        machine.presses.rules.push(:once(Span { start: at, end: at }))
-      }
+      if rng.chance(0.7) { machine.presses.occasions.push(:once(at)) }
     }
   }
 
@@ -810,7 +808,7 @@ test "repeating presses, or changing their order, changes nothing" (
   plan.loss = 10.0
   before = run(plan).history.records
   for edit machine in plan.machines {
-    machine.presses.rules = machine.presses.rules.reversed() + machine.presses.rules
+    machine.presses.occasions = machine.presses.occasions.reversed() + machine.presses.occasions
   }
 
   expect run(plan).history.records == before
