@@ -1,6 +1,7 @@
 // The rules that each machine follows. A node uses no clock and no network: `step` takes the time
 // and one input, and returns what to send.
-part handover, pairs, probing, reserve, waking
+part node/power, node/waiting, node/backers, node/handover, node/watching, node/meeting
+part node/news, node/probing, node/verdicts, node/reserve, node/pairs
 
 import random
 import ./directory { Directory, Entry, Presumed, describes, entry_for, tells }
@@ -630,231 +631,4 @@ fn Node.tick(edit self, now: Duration) -> List<Action> {
     :probe(machine) => @try_probing(now, machine)
     :reserve => @tend_reserve(now)
   }
-}
-
-// Starts a sleeper's resume. A request that catches up with one makes it a waking for that too.
-fn Node.start_resume(edit self, now: Duration, reason: WakeReason) {
-  if @power is :asleep {
-    @power = :resuming(now + @policy.resume_time)
-    @is_woken_for_request = false
-  }
-
-  if reason is :request { @is_woken_for_request = true }
-}
-
-fn Node.finish_resume(edit self, now: Duration) -> List<Action> {
-  @power = :awake
-  @stay_up_until(now + @policy.linger)
-
-  // The client's next try is due by then.
-  if @is_woken_for_request { @stay_up_until(now + @policy.reply_wait) }
-  @hello(now)
-}
-
-fn Node.stay_up_until(edit self, time: Duration) {
-  @drowsy_at = max(@drowsy_at, time)
-  @saw_spare = false
-}
-
-// An open offer keeps its time for an answer, since asking again would withdraw it.
-fn Node.stop_waiting(edit self, now: Duration) {
-  @drowsy_at = min(@drowsy_at, now)
-  if @handover is none { @next_seek = min(@next_seek, now) }
-}
-
-fn Node.shut_down(edit self, power: Power) {
-  proved require power is :crashed or @handover is not none
-
-  @handover = none
-  @watchlist = Watchlist.new()
-  @probes.clear()
-  if edit @headcount is some(count) { count.forget() }
-  @power = power
-}
-
-// Returns a message that overrules all that has been said of this machine. That includes the note
-// in an open offer, so the offer is withdrawn.
-fn Node.say_awake(edit self) -> Message {
-  @handover = none
-  @stamp += 1
-  @directory.record(@id, @stamp, :awake)
-  :awake(@stamp)
-}
-
-// Answers a probe or a wake packet. If that withdraws an offer, the successor has to hear it too.
-fn Node.reply_awake(edit self, asker: MachineId) -> List<Action> {
-  if @handover is none { [:send(:machine(asker), @say_awake())] } else { @withdraw_offer() }
-}
-
-// Tells everyone that this machine is awake, and whom it's watching.
-fn Node.hello(edit self, now: Duration) -> List<Action> {
-  @next_hello = now + @policy.hello_every
-  var actions: List<Action> = [:send(:everyone, @say_awake())]
-  duties = @watchlist.duties()
-  if not duties.is_empty() { actions.push(:send(:everyone, :watching(duties))) }
-  actions
-}
-
-// Says whether its stamp is later than it was `before`, and isn't an offer's.
-pub spec fn Node.has_new_awake_stamp(self, before: Node) -> Bool {
-  @stamp > before.stamp and @power is :awake and @handover is none
-}
-
-// Says whether a message is true of this machine, which was `before` when the step began.
-pub spec fn Node.may_say(self, message: Message, before: Node) -> Bool {
-  match message {
-    :awake(stamp) => stamp == @stamp and @has_new_awake_stamp(before)
-    :goodnight(stamp, note) =>
-      stamp == @stamp and @power is :asleep and before.handover is some(open) and note == open.note
-    :watching(duties) => every duty in duties { @watchlist.holds(duty) }
-    :offer(offer) => {
-      @stamp > before.stamp
-        and @handover is some(open)
-        and open.offer == offer
-        and every duty in offer.duties {
-          @watchlist.holds(duty) or duty == Duty { machine: @id, stamp: @stamp, note: open.note }
-        }
-    }
-    :gone(machine, _, _) => not @watchlist.watches.has(machine)
-    :last_heard(machine, stamp) => @directory.entries.get(machine) == Entry { stamp, state: :awake }
-    :seeking(_)
-      | :willing(_)
-      | :accepted(_)
-      | :wake(_)
-      | :past_verdicts(_)
-      | :probe(_)
-      | :roll_call => @power is :awake
-  }
-}
-
-spec fn Node.announces_every_sleeper(self, actions: [Action]) -> Bool {
-  actions.has(:send(:everyone, :awake(@stamp)))
-    and (@watchlist.watches.is_empty() or any action in actions {
-      action is :send(:everyone, :watching(duties))
-        and every _, watch in @watchlist.watches { duties.has(watch.duty) }
-    })
-}
-
-fn Node.hear_from(edit self, now: Duration, sender: MachineId, stamp: Stamp, state: Presumed) {
-  @directory.hear_from(sender, stamp, now)
-  @learn(sender, stamp, state)
-}
-
-fn Node.learn(edit self, machine: MachineId, stamp: Stamp, state: Presumed) {
-  if machine == @id { return }
-  @directory.record(machine, stamp, state)
-  @watchlist.release_before(machine, stamp)
-  if edit @headcount is some(count) {
-    count.hear(machine, Entry { stamp, state }, @directory.entries[machine])
-  }
-
-  @end_probe(machine, stamp, state)
-}
-
-// Says whether `entry` comes of a verdict that this machine hears in `input`, or gives in
-// `actions`.
-spec fn Node.has_verdict_for(
-  self,
-  machine: MachineId,
-  entry: Entry,
-  input: Input,
-  actions: [Action],
-) -> Bool {
-  known = @directory.entries.get(machine) else return false
-  if input is :packet(_, :gone(subject, stamp, _)) {
-    subject == machine and entry == Entry { stamp: max(stamp, known.stamp), state: :gone }
-  } else {
-    @watchlist.watches.get(machine) is some(watch)
-      and actions.has(watch.verdict())
-      and entry == Entry { stamp: max(watch.duty.stamp, known.stamp), state: :gone }
-  }
-}
-
-// Says whether the input is the duty's own machine, saying that it has woken or slept again since.
-pub spec fn is_later_word(input: Input, duty: Duty) -> Bool {
-  input is :packet(sender, message)
-    and sender == duty.machine
-    and message is :awake(stamp) | :goodnight(stamp, _)
-    and stamp > duty.stamp
-}
-
-pub spec fn Node.loses(self, duty: Duty, rival: MachineId, rival_duties: [Duty]) -> Bool {
-  any theirs in rival_duties {
-    theirs.machine == duty.machine and not outranks(@id, duty, rival, theirs)
-  }
-}
-
-spec fn Node.keeps_only_what_it_wins(self, rival: MachineId, rival_duties: [Duty]) -> Bool {
-  every theirs in rival_duties {
-    if @watchlist.watches.get(theirs.machine) is some(watch) {
-      outranks(@id, watch.duty, rival, theirs)
-    }
-  }
-}
-
-// Says whether the actions tell `rival` of each verdict that came after one of its sleepers' notes.
-spec fn Node.tells_of_verdicts(self, rival: MachineId, duties: [Duty], actions: [Action]) -> Bool {
-  every duty in duties {
-    if @directory.marked_gone_at.get(duty.machine) is some(marked_at)
-        and duty.note is some(note)
-        and note.left_at <= marked_at {
-      actions.last() is some(:send(to, :past_verdicts(verdicts)))
-        and to == :machine(rival)
-        and verdicts.has(PastVerdict { machine: duty.machine, marked_at })
-    }
-  }
-}
-
-// Where both machines watch a sleeper, the one that stays says so, in case the other hasn't heard.
-// A watcher that has missed a verdict is told of it.
-fn Node.hear_watcher(edit self, rival: MachineId, duties: [Duty]) -> List<Action> {
-  claim every machine, watch in (old @watchlist).watches {
-    @watchlist.watches.get(machine) == watch or @loses(watch.duty, rival, duties)
-  }
-
-  claim @keeps_only_what_it_wins(rival, duties)
-  claim @watchlist.has_no_attempt_since(old @watchlist)
-  claim every _, watch in @watchlist.watches { (old @watchlist).holds(watch.duty) }
-  claim @directory.has_only_learned(old @directory, duties)
-  claim every machine, entry in (old @directory).entries {
-    @directory.entries[machine].stamp >= entry.stamp
-  }
-
-  claim result is [] | [:send(_, :watching(_) | :past_verdicts(_))]
-    or result is [:send(_, :watching(_)), :send(_, :past_verdicts(_))]
-
-  claim if result is [:send(_, :watching(kept)), ..] {
-    every duty in kept { @watchlist.holds(duty) }
-  }
-
-  claim every theirs in duties {
-    if @watchlist.watches.get(theirs.machine) is some(watch) {
-      result is [:send(to, :watching(kept)), ..] and to == :machine(rival) and kept.has(watch.duty)
-    }
-  }
-
-  claim @tells_of_verdicts(rival, duties, result)
-  claim @is_not_put_off(old self, duties)
-
-  for at, duty in duties {
-    invariant @is_not_put_off(old self, duties)
-    invariant every machine, watch in (old @watchlist).watches {
-      @watchlist.watches.get(machine) == watch or @loses(watch.duty, rival, duties[..at])
-    }
-
-    invariant @keeps_only_what_it_wins(rival, duties[..at])
-    invariant @watchlist.has_no_attempt_since(old @watchlist)
-    invariant every _, watch in @watchlist.watches { (old @watchlist).holds(watch.duty) }
-    invariant @directory.has_only_learned(old @directory, duties)
-
-    @learn(duty.machine, duty.stamp, :asleep(duty.note))
-    @watchlist.meet(@id, rival, duty)
-  }
-
-  kept = duties.filter_map(duty => @watchlist.watches.get(duty.machine)?.duty)
-  missed = duties.filter_map(duty => @directory.past_verdict_on(duty))
-  var answers = List<Action>()
-  if not kept.is_empty() { answers.push(:send(:machine(rival), :watching(kept))) }
-  if not missed.is_empty() { answers.push(:send(:machine(rival), :past_verdicts(missed))) }
-  answers
 }

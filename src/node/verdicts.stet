@@ -1,25 +1,6 @@
-// Answering for sleepers, waking them, and telling sleep from disappearance.
+// Telling sleep from disappearance. A watcher whose wake attempts all fail gives its verdict, that
+// the sleeper is gone. Those that hear it believe it, and pass it on to those that didn't.
 part of node
-
-// A watcher answers from the note, so a request for a service that isn't there wakes nobody.
-fn Node.answer(edit self, now: Duration, request: Request) -> List<Action> {
-  if request.machine == @id { return @serve(now, request.service) }
-
-  watch = @watchlist.watches.get(request.machine) else return []
-  if watch.duty.note is some(note) and not note.services.has(request.service) {
-    return [:answer(:no_such_service)]
-  }
-
-  @watchlist.wake_on_demand(request.machine, now)
-  [:answer(:waking)]
-}
-
-fn Node.serve(edit self, now: Duration, service: Str) -> List<Action> {
-  if not @services.has(service) { return [:answer(:no_such_service)] }
-
-  @stay_up_until(now + @policy.idle_after)
-  @withdraw_offer() + [:answer(:served)]
-}
 
 fn Node.try_waking(edit self, now: Duration, machine: MachineId) -> List<Action> {
   stamp = @watchlist.watches[machine].duty.stamp
@@ -58,12 +39,6 @@ fn Node.hear_gone(edit self, now: Duration, machine: MachineId, stamp: Stamp, be
   @heed_verdicts([PastVerdict { machine, marked_at: now }])
 }
 
-spec fn Node.believes_verdict(self, machine: MachineId, stamp: Stamp, began: Duration) -> Bool {
-  machine != @id
-    and not @watchlist.watches.has(machine)
-    and not @directory.has_later_news(machine, stamp, began)
-}
-
 fn Node.heed_verdicts(edit self, verdicts: [PastVerdict]) {
   claim @watchlist.has_only_hastened(old @watchlist)
   claim every verdict in verdicts { @watchlist.has_heeded(verdict) }
@@ -78,21 +53,40 @@ fn Node.heed_verdicts(edit self, verdicts: [PastVerdict]) {
   }
 }
 
-// Takes on a sleeper, and checks at once if it has been marked gone since it left that note.
-fn Node.watch_over(edit self, duty: Duty) {
-  proved require @power is :awake and @handover is none
-  proved require not @probes.has(duty.machine) or @directory.is_stale(duty.machine, duty.stamp)
-  claim @watchlist.has_no_attempt_since(old @watchlist)
-  claim @watchlist.covers(duty)
-  claim every _, watch in (old @watchlist).watches { @watchlist.covers(watch.duty) }
-  claim every _, watch in @watchlist.watches {
-    watch.duty == duty or (old @watchlist).has_note_of(watch.duty)
-  }
+spec fn Node.believes_verdict(self, machine: MachineId, stamp: Stamp, began: Duration) -> Bool {
+  machine != @id
+    and not @watchlist.watches.has(machine)
+    and not @directory.has_later_news(machine, stamp, began)
+}
 
-  @watchlist.take_on(duty, @policy)
-  if @directory.past_verdict_on(duty) is some(verdict) { @watchlist.heed(verdict) }
-  if edit @headcount is some(count) {
-    count.set(duty.machine, if duty.note is none { :silent } else { :asleep_or_unheard })
-    count.ask_for_review()
+// Says whether `entry` comes of a verdict that this machine hears in `input`, or gives in
+// `actions`.
+spec fn Node.has_verdict_for(
+  self,
+  machine: MachineId,
+  entry: Entry,
+  input: Input,
+  actions: [Action],
+) -> Bool {
+  known = @directory.entries.get(machine) else return false
+  if input is :packet(_, :gone(subject, stamp, _)) {
+    subject == machine and entry == Entry { stamp: max(stamp, known.stamp), state: :gone }
+  } else {
+    @watchlist.watches.get(machine) is some(watch)
+      and actions.has(watch.verdict())
+      and entry == Entry { stamp: max(watch.duty.stamp, known.stamp), state: :gone }
+  }
+}
+
+// Says whether the actions tell `rival` of each verdict that came after one of its sleepers' notes.
+spec fn Node.tells_of_verdicts(self, rival: MachineId, duties: [Duty], actions: [Action]) -> Bool {
+  every duty in duties {
+    if @directory.marked_gone_at.get(duty.machine) is some(marked_at)
+        and duty.note is some(note)
+        and note.left_at <= marked_at {
+      actions.last() is some(:send(to, :past_verdicts(verdicts)))
+        and to == :machine(rival)
+        and verdicts.has(PastVerdict { machine: duty.machine, marked_at })
+    }
   }
 }

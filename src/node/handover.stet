@@ -1,0 +1,94 @@
+// Handing over. A drowsy machine offers its sleepers and its own note to the first listed of its
+// backers, and sleeps once that offer is accepted.
+part of node
+
+fn Node.make_offer(edit self, now: Duration, successor: MachineId) -> List<Action> {
+  proved require @power is :awake and not @is_in_use and @backers.size >= @policy.keep_awake
+  proved require @backers.has(successor) and every backer in @backers { successor <= backer }
+
+  @stamp += 1
+  note = Frozen.of(Note { services: @services, left_at: now, wakes_at: @expected_use })
+  own_duty = Duty { machine: @id, stamp: @stamp, note }
+  duties = @watchlist.duties() + [own_duty]
+  offer = Offer { stamp: @stamp, duties, past_verdicts: @directory.past_verdicts() }
+  @handover = Handover { successor, offer, note }
+  @next_seek = now + @policy.handover_retry
+  [:send(:machine(successor), :offer(offer))]
+}
+
+// The offer may have been accepted, with only the answer lost, so everyone has to be told.
+fn Node.withdraw_offer(edit self) -> List<Action> {
+  if @handover is none { [] } else { [:send(:everyone, @say_awake())] }
+}
+
+fn Node.consider_offer(edit self, now: Duration, sender: MachineId, offer: Offer) -> List<Action> {
+  proved require @power is :awake
+  claim @watchlist.has_no_attempt_since(old @watchlist)
+  claim @stamp >= old @stamp and (@handover is none or @handover == old @handover)
+  claim every action in result {
+    action is :send(_, message)
+      and @may_say(message, old self)
+      and message is not :willing(_) | :gone(_, _, _)
+  }
+
+  claim result.is_empty() or every duty in offer.duties { @has_inherited(duty) }
+  claim every _, watch in (old @watchlist).watches { @watchlist.covers(watch.duty) }
+  claim @is_not_put_off(old self, offer.duties)
+
+  is_withdrawn = @directory.is_stale(sender, offer.stamp)
+  if is_withdrawn or not @would_relieve(sender, now) { return [] }
+
+  @handover = none
+  for at, duty in offer.duties {
+    invariant @watchlist.has_no_attempt_since(old @watchlist)
+    invariant every _, watch in (old @watchlist).watches { @watchlist.covers(watch.duty) }
+    invariant @directory.has_only_learned(old @directory, offer.duties)
+    invariant every machine, watch in @watchlist.watches {
+      (old @watchlist).has_note_of(watch.duty)
+        or describes(offer.duties, machine, entry_for(watch.duty))
+    }
+
+    invariant every earlier in offer.duties[..at] { @has_inherited(earlier) }
+
+    @inherit(duty)
+  }
+
+  @heed_verdicts(offer.past_verdicts)
+
+  @hello(now) + [:send(:machine(sender), :accepted(offer.stamp))] + @probe_outdated(offer.duties)
+}
+
+fn Node.inherit(edit self, duty: Duty) {
+  proved require @power is :awake and @handover is none
+
+  if duty.machine == @id { return }
+  @directory.record(duty.machine, duty.stamp, :asleep(duty.note))
+  @end_probe(duty.machine, duty.stamp, :asleep(duty.note))
+  @watch_over(Duty { ..duty, term: duty.term + 1 })
+}
+
+// A machine that has been awake since its note may still be. If so, its answer ends the watch.
+fn Node.probe_outdated(self, duties: [Duty]) -> List<Action> {
+  outdated = duties.filter(duty => @directory.is_stale(duty.machine, duty.stamp))
+  outdated.map(duty => :send(:machine(duty.machine), :probe(duty.machine)))
+}
+
+fn Node.sleep_if_relieved(edit self, sender: MachineId, stamp: Stamp) -> List<Action> {
+  open = @handover else return []
+  if sender != open.successor or stamp != open.offer.stamp { return [] }
+
+  note = open.note
+  @shut_down(:asleep)
+  [:send(:everyone, :goodnight(stamp, note))]
+}
+
+pub spec fn accepts(input: Input, open: Handover) -> Bool {
+  input is :packet(sender, :accepted(stamp))
+    and sender == open.successor
+    and stamp == open.offer.stamp
+}
+
+// Knowing that a machine has been awake since is no excuse, as it may be asleep again.
+pub spec fn Node.has_inherited(self, duty: Duty) -> Bool {
+  @watchlist.succeeds_to(duty) or duty.machine == @id
+}
