@@ -112,171 +112,35 @@ pub fn Node.new(
   }
 }
 
+// One step of a machine. Each part ends with the rules that every step follows on its subject.
+spec data Transition {
+  before: Node,
+  now: Duration,
+  input: Input,
+  after: Node,
+  actions: List<Action>,
+}
+
+spec fn Transition.new(
+  before: Node,
+  now: Duration,
+  input: Input,
+  after: Node,
+  actions: [Action],
+) -> Transition {
+  Transition { before, now, input, after, actions }
+}
+
 pub fn Node.step(edit self, now: Duration, input: Input) -> List<Action> {
   claim @id == old @id and @policy == old @policy and @services == old @services
   claim @expected_use == if input is :user_left(back) { back } else { old @expected_use }
   claim @is_in_use == (input is :user_arrived or (old @is_in_use and input is not :user_left(_)))
 
-  // It's down exactly from a crash until a restart.
-  claim (@power is :crashed)
-    == (input is :crash or (old @power is :crashed and input is not :restart))
-
-  // It falls asleep exactly when its successor accepts its open offer.
-  claim (old @power is not :asleep and @power is :asleep)
-    == (old @handover is some(open) and accepts(input, open))
-
-  // So it has no third way to stop watching its sleepers.
-  claim if old @power is :awake { @power is :awake | :asleep | :crashed }
-
-  // Only a user, a wake packet or a crash ends a sleep, and each of them does.
-  claim if old @power is :asleep {
-    match input {
-      :user_arrived => @power is :awake
-      :packet(_, :wake(_)) => @power is :resuming(until) and until == now + @policy.resume_time
-      :crash => @power is :crashed
-      else => @power is :asleep and @stamp == old @stamp and result.is_empty()
-    }
-  }
-
-  // More wake packets can't put off a resume, and a machine that has come up tells everyone.
-  claim if old @power is :resuming(until) and input is not :crash {
-    if input is :user_arrived or (input is :tick and now >= until) {
-      @power is :awake
-    } else {
-      @power == old @power
-    }
-  }
-
-  claim if old @power is not :awake and @power is :awake {
-    @stamp > old @stamp and result.has(:send(:everyone, :awake(@stamp)))
-  }
-
-  // It stays up for `idle_after` once it's used or restarted, and for `linger` once it's woken.
-  // Only a press that comes during that wait can shorten it.
-  claim if @handover is not none and @handover != old @handover { now >= @drowsy_at }
-  claim @drowsy_at >= old @drowsy_at or input is :sleep_pressed
-  claim if (input is :user_left(_) and old @is_in_use)
-      or (input is :restart and old @power is :crashed)
-      or result.has(:answer(:served)) {
-    @drowsy_at >= now + @policy.idle_after and @handover is none
-  }
-
-  claim if @power is :awake
-      and (input is :packet(_, :wake(_)) or (input is :tick and old @power is :resuming(_))) {
-    @drowsy_at >= now + @policy.linger and @handover is none
-  }
-
-  // A waking is for a request if one of the wake packets in its resume was. Such a waking waits for
-  // `reply_wait` too, and no other does.
-  claim if @power is :resuming(_) {
-    @is_woken_for_request
-      == (input is :packet(_, :wake(:request))
-        or (old @power is :resuming(_) and old @is_woken_for_request))
-  }
-
-  claim if input is :tick and old @power is :resuming(_) and @power is :awake {
-    wait = if old @is_woken_for_request {
-      max(@policy.linger, @policy.reply_wait)
-    } else {
-      @policy.linger
-    }
-
-    @drowsy_at == max(old @drowsy_at, now + wait)
-  }
-
-  // A press ends the wait of a machine that's awake and not in use, and leaves no trace on any
-  // other.
-  claim if input is :sleep_pressed {
-    if old @power is :awake and not old @is_in_use {
-      @drowsy_at == min(old @drowsy_at, now) and (@next_seek <= now or @handover is not none)
-    } else {
-      identical(self, old self)
-    }
-  }
-
-  // It's no way round the handover, and it doesn't spoil one that's under way.
-  claim if input is :sleep_pressed {
-    result.is_empty()
-      and @power == old @power
-      and @handover == old @handover
-      and (@handover is none or @next_seek == old @next_seek)
-  }
-
-  // It finishes its wake attempts before it makes an offer, so a successor needn't start again.
-  claim if @handover is not none and @handover != old @handover {
-    every _, watch in @watchlist.watches { watch.series.sent == 0 }
-  }
-
-  // Once it's drowsy, it makes an offer as soon as enough neighbors are willing.
-  claim if input is :packet(neighbor, :willing(place))
-      and place == @place
-      and old @power is :awake
-      and old @handover is none {
-    if not @is_in_use and now >= @drowsy_at and not (old self).has_series_to_finish() {
-      @backers.has(neighbor)
-        and (old @backers.size >= @policy.keep_awake or @backers.has_all(old @backers))
-        and if @backers.size >= @policy.keep_awake {
-          @handover is some(open)
-            and result == [:send(:machine(open.successor), :offer(open.offer))]
-        }
-    }
-  }
-
-  // It never moves forward in line, it gets behind whoever it backs, and it counts only on those
-  // that have agreed to its present place.
-  claim @place >= old @place
-  claim every action in result { @stands_by(action) }
-  claim @has_only_willing_backers(old self, input)
-
-  // An offer is opened by sending it, under a stamp that no earlier offer had.
+  claim Transition(old self, now, input, self, result).follows_power_rules()
+  claim Transition(old self, now, input, self, result).follows_waiting_rules()
+  claim Transition(old self, now, input, self, result).follows_backer_rules()
+  claim Transition(old self, now, input, self, result).follows_handover_rules()
   claim @stamp >= old @stamp
-  claim if @handover is some(open) and @handover != old @handover {
-    result.has(:send(:machine(open.successor), :offer(open.offer)))
-      and open.offer.stamp > old @stamp
-  }
-
-  // Its own note has all its services and its expected waking time, and everyone gets a copy.
-  claim if @handover is some(open) and @handover != old @handover {
-    open.note.services == @services
-      and open.note.wakes_at == @expected_use
-      and open.note.left_at == now
-  }
-
-  claim if old @handover is some(open) and @power is :asleep {
-    @stamp == old @stamp and result == [:send(:everyone, :goodnight(@stamp, open.note))]
-  }
-
-  // The offer may have been accepted, so a machine that drops it and stays up tells everyone.
-  claim if old @handover is some(open) and @handover != old @handover and @power is :awake {
-    @stamp > open.offer.stamp and result.has(:send(:everyone, :awake(@stamp)))
-  }
-
-  // It stays up for a neighbor unless it's drowsy itself, and the neighbor is listed first. It
-  // ignores an offer that it knows to be withdrawn.
-  claim if old @power is :awake and input is :packet(neighbor, message) {
-    stays_up =
-      @is_in_use or now < old @drowsy_at or (old self).has_series_to_finish() or @id < neighbor
-    match message {
-      :seeking(place) => result.has(:send(:machine(neighbor), :willing(place))) == stays_up
-      :offer(offer) => if stays_up and offer.stamp >= (old @directory).entries[neighbor].stamp {
-        result.has(:send(:machine(neighbor), :accepted(offer.stamp)))
-      } else {
-        result.is_empty() and @handover == old @handover
-      }
-      else => true
-    }
-  }
-
-  // It only accepts an offer if it takes responsibility for every sleeper in it.
-  claim every action in result {
-    if action is :send(to, :accepted(stamp)) {
-      input is :packet(sender, :offer(offer))
-        and to == :machine(sender)
-        and offer.stamp == stamp
-        and @has_new_awake_stamp(old self)
-        and every duty in offer.duties { @has_inherited(duty) }
-    }
-  }
 
   // It keeps each sleeper's note just as it was offered, or as its directory had it at the
   // adoption.

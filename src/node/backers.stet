@@ -72,3 +72,45 @@ pub spec fn Node.has_only_willing_backers(self, before: Node, input: Input) -> B
       or (input is :packet(sender, :willing(place)) and sender == backer and place == @place)
   }
 }
+
+// It stays up for a neighbor unless it's drowsy itself, and the neighbor is listed first.
+spec fn Node.should_stay_up_for(self, neighbor: MachineId, now: Duration) -> Bool {
+  @is_in_use or now < @drowsy_at or @has_series_to_finish() or @id < neighbor
+}
+
+spec fn Transition.follows_backer_rules(self) -> Bool {
+  @backs_whom_it_should() and @respects_the_line() and @offers_once_backed()
+}
+
+spec fn Transition.backs_whom_it_should(self) -> Bool {
+  if @before.power is :awake and @input is :packet(neighbor, :seeking(place)) {
+    @actions.has(:send(:machine(neighbor), :willing(place)))
+      == @before.should_stay_up_for(neighbor, @now)
+  }
+}
+
+// It never moves forward in line, it gets behind whoever it backs, and it counts only on those that
+// have agreed to its present place.
+spec fn Transition.respects_the_line(self) -> Bool {
+  @after.place >= @before.place
+    and @after.has_only_willing_backers(@before, @input)
+    and every action in @actions { @after.stands_by(action) }
+}
+
+// Once it's drowsy, it makes an offer as soon as enough neighbors are willing.
+spec fn Transition.offers_once_backed(self) -> Bool {
+  keep_awake = @after.policy.keep_awake
+  if @input is :packet(neighbor, :willing(place))
+      and place == @after.place
+      and @before.power is :awake
+      and @before.handover is none {
+    if not @after.is_in_use and @now >= @after.drowsy_at and not @before.has_series_to_finish() {
+      @after.backers.has(neighbor)
+        and (@before.backers.size >= keep_awake or @after.backers.has_all(@before.backers))
+        and if @after.backers.size >= keep_awake {
+          @after.handover is some(open)
+            and @actions == [:send(:machine(open.successor), :offer(open.offer))]
+        }
+    }
+  }
+}

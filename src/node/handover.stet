@@ -92,3 +92,72 @@ pub spec fn accepts(input: Input, open: Handover) -> Bool {
 pub spec fn Node.has_inherited(self, duty: Duty) -> Bool {
   @watchlist.succeeds_to(duty) or duty.machine == @id
 }
+
+spec fn Transition.follows_handover_rules(self) -> Bool {
+  @sends_each_offer_with_its_note()
+    and @sleeps_just_when_accepted()
+    and @announces_a_withdrawal()
+    and @accepts_whom_it_should()
+    and @inherits_what_it_accepts()
+}
+
+// Returns the offer that this step opened, if it did.
+spec fn Transition.opened_offer(self) -> Handover? {
+  if @after.handover == @before.handover { none } else { @after.handover }
+}
+
+// An offer is opened by sending it, under a stamp that no earlier offer had. The machine's own note
+// has all its services and its expected waking time.
+spec fn Transition.sends_each_offer_with_its_note(self) -> Bool {
+  if @opened_offer() is some(open) {
+    @actions.has(:send(:machine(open.successor), :offer(open.offer)))
+      and open.offer.stamp > @before.stamp
+      and open.note.services == @after.services
+      and open.note.wakes_at == @after.expected_use
+      and open.note.left_at == @now
+  }
+}
+
+// It falls asleep exactly when its successor accepts its open offer, and everyone gets its note.
+spec fn Transition.sleeps_just_when_accepted(self) -> Bool {
+  falls_asleep = @before.power is not :asleep and @after.power is :asleep
+  falls_asleep == (@before.handover is some(open) and accepts(@input, open))
+    and if @before.handover is some(open) and @after.power is :asleep {
+      @after.stamp == @before.stamp
+        and @actions == [:send(:everyone, :goodnight(@after.stamp, open.note))]
+    }
+}
+
+// The offer may have been accepted, so a machine that drops it and stays up tells everyone.
+spec fn Transition.announces_a_withdrawal(self) -> Bool {
+  if @before.handover is some(open)
+      and @after.handover != @before.handover
+      and @after.power is :awake {
+    @after.stamp > open.offer.stamp and @actions.has(:send(:everyone, :awake(@after.stamp)))
+  }
+}
+
+// It ignores an offer that it knows to be withdrawn.
+spec fn Transition.accepts_whom_it_should(self) -> Bool {
+  if @before.power is :awake and @input is :packet(neighbor, :offer(offer)) {
+    known = @before.directory.entries.get(neighbor) else return false
+    if @before.should_stay_up_for(neighbor, @now) and offer.stamp >= known.stamp {
+      @actions.has(:send(:machine(neighbor), :accepted(offer.stamp)))
+    } else {
+      @actions.is_empty() and @after.handover == @before.handover
+    }
+  }
+}
+
+// It only accepts an offer if it takes responsibility for every sleeper in it.
+spec fn Transition.inherits_what_it_accepts(self) -> Bool {
+  every action in @actions {
+    if action is :send(to, :accepted(stamp)) {
+      @input is :packet(sender, :offer(offer))
+        and to == :machine(sender)
+        and offer.stamp == stamp
+        and @after.has_new_awake_stamp(@before)
+        and every duty in offer.duties { @after.has_inherited(duty) }
+    }
+  }
+}
