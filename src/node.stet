@@ -140,211 +140,11 @@ pub fn Node.step(edit self, now: Duration, input: Input) -> List<Action> {
   claim Transition(old self, now, input, self, result).follows_waiting_rules()
   claim Transition(old self, now, input, self, result).follows_backer_rules()
   claim Transition(old self, now, input, self, result).follows_handover_rules()
-  claim @stamp >= old @stamp
-
-  // It keeps each sleeper's note just as it was offered, or as its directory had it at the
-  // adoption.
-  claim every machine, watch in @watchlist.watches {
-    (old @watchlist).has_note_of(watch.duty)
-      or (input is :packet(_, :offer(offer))
-        and describes(offer.duties, machine, entry_for(watch.duty)))
-      or (input is :tick and (old @directory).adoption_entry(machine) == entry_for(watch.duty))
-  }
-
-  // While it stays awake, it lets go of a sleeper, or of its rank for one, only on that machine's
-  // own later word, or if it's gone, or has a watcher that outranks this one.
-  claim if @power is :awake {
-    every _, watch in (old @watchlist).watches {
-      @watchlist.covers(watch.duty)
-        or is_later_word(input, watch.duty)
-        or result.has(watch.verdict())
-        or (input is :packet(rival, :watching(duties)) and @loses(watch.duty, rival, duties))
-    }
-  }
-
-  // When it hears another watcher, it keeps just the sleepers for which it outranks that one.
-  claim if input is :packet(rival, :watching(duties)) {
-    @keeps_only_what_it_wins(rival, duties) and every machine, watch in (old @watchlist).watches {
-      @watchlist.watches.get(machine) == watch or @loses(watch.duty, rival, duties)
-    }
-  }
-
-  // That gives it no new duty, and its only answers name the shared sleepers that it has kept, and
-  // those that were marked gone.
-  claim if input is :packet(_, :watching(_)) {
-    (result is [] | [:send(_, :watching(_) | :past_verdicts(_))]
-        or result is [:send(_, :watching(_)), :send(_, :past_verdicts(_))])
-      and every _, watch in @watchlist.watches { (old @watchlist).holds(watch.duty) }
-  }
-
-  claim if input is :packet(rival, :watching(duties)) {
-    every theirs in duties {
-      if @watchlist.watches.get(theirs.machine) is some(watch) {
-        result is [:send(to, :watching(kept)), ..]
-          and to == :machine(rival)
-          and kept.has(watch.duty)
-      }
-    }
-  }
-
-  // Whatever it says of itself and its sleepers is so, as things stand at the end of the step.
-  claim every action in result {
-    if action is :send(_, message) { @may_say(message, old self) }
-  }
-
-  // It only puts off its next announcement by making one, which names every sleeper.
-  claim if @next_hello != old @next_hello {
-    @next_hello == now + @policy.hello_every and @announces_every_sleeper(result)
-  }
-
-  // A tick makes that announcement when its turn has come.
-  claim if input is :tick and old @power is :awake and (old self).alarm() == old @next_hello {
-    now < old @next_hello or @announces_every_sleeper(result)
-  }
-
-  // An awake machine answers each wake packet, and each probe for itself, under a new stamp.
-  claim if old @power is :awake and input is :packet(asker, message) {
-    if message is :wake(_) or message == :probe(@id) {
-      @stamp > old @stamp
-        and (result == [:send(:machine(asker), :awake(@stamp))]
-          or result == [:send(:everyone, :awake(@stamp))])
-    }
-  }
-
-  // It answers each probe for a sleeper.
-  claim if input is :packet(prober, :probe(machine)) and machine != @id {
-    if @watchlist.watches.get(machine) is some(watch) {
-      result == [:send(:machine(prober), :watching([watch.duty]))]
-    }
-  }
-
-  // If it last heard that a machine was awake, an earlier note changes neither that nor its probes,
-  // whether another watcher names it or hands it over.
-  claim if input is :packet(_, :watching(duties) | :offer(Offer { duties, .. })) {
-    @is_not_put_off(old self, duties)
-  }
-
-  // A request for a sleeper is refused if its note lacks the service. Any other starts the wake
-  // attempts at once, unless they have begun.
-  claim if input is :request(request) and request.machine != @id {
-    if (old @watchlist).watches.get(request.machine) is some(before) {
-      @watchlist.watches.get(request.machine) is some(watch)
-        and if before.duty.note is some(note) and not note.services.has(request.service) {
-          result == [:answer(:no_such_service)] and watch == before
-        } else {
-          result == [:answer(:waking)] and (watch.series.sent > 0 or watch.series.due <= now)
-        }
-    }
-  }
-
-  // A sleeper's answer ends the watch, and with it the wake attempts.
-  claim if input is :packet(sender, :awake(stamp)) and sender != @id {
-    if @watchlist.watches.get(sender) is some(watch) { watch.duty.stamp >= stamp }
-  }
-
-  // It makes nothing up. What it presumes of another machine is what it was told, unless it has
-  // just adopted that machine or given up on it.
-  claim @directory.entries.size == old @directory.entries.size
-  claim every machine, entry in @directory.entries {
-    entry == (old @directory).entries[machine]
-      or (input is :packet(sender, message) and tells(sender, message, machine, entry))
-      or (machine == @id
-        and @has_new_awake_stamp(old self)
-        and entry == Entry { stamp: @stamp, state: :awake })
-      or (input is :tick and (old @directory).adoption_entry(machine) == entry)
-      or (old self).has_verdict_for(machine, entry, input, result)
-  }
-
-  // It never goes back to older news, and it believes what a machine says of itself, if that's new.
-  claim every machine, entry in (old @directory).entries {
-    @directory.entries[machine].stamp >= entry.stamp
-  }
-
-  claim if old @power is :awake and input is :packet(sender, message) and sender != @id {
-    if message is :awake(stamp) | :goodnight(stamp, _)
-        and stamp > (old @directory).entries[sender].stamp {
-      tells(sender, message, sender, @directory.entries[sender])
-    }
-  }
-
-  // It marks a machine gone only if it has just said so, or has just been told so.
-  claim every machine in 0..@directory.entries.size {
-    entry = @directory.entries[machine]
-    if entry.state is :gone and (old @directory).entries.get(machine) != entry {
-      (old self).has_verdict_for(machine, entry, input, result)
-    }
-  }
-
-  // It takes a watcher's word, unless it watches that machine too, or has news of it from after the
-  // wake attempts began. Then it presumes what it did before.
-  claim if old @power is :awake and input is :packet(_, :gone(machine, stamp, began)) {
-    if (old self).believes_verdict(machine, stamp, began) {
-      @directory.entries[machine].state is :gone
-    } else {
-      @directory.entries.get(machine) == (old @directory).entries.get(machine)
-    }
-  }
-
-  // A machine's own word is dated by its arrival, unless a later one came first. No other counts.
-  claim every machine, heard_at in @directory.heard_at {
-    is_heard = old @power is :awake
-      and input is :packet(sender, :awake(stamp) | :goodnight(stamp, _))
-      and sender == machine
-      and stamp >= (old @directory).entries[machine].stamp
-    heard_at == if is_heard { now } else { (old @directory).heard_at[machine] }
-  }
-
-  // It says so only when every wake attempt has been counted, and the last has had its time.
-  claim every action in result {
-    if action is :send(_, :gone(machine, stamp, began)) {
-      (old @watchlist).watches.get(machine) is some(watch)
-        and watch.duty.stamp == stamp
-        and watch.series.sent >= @policy.wake_attempts
-        and now >= watch.series.due
-        and began == watch.series.start
-        and (@directory.entries[machine].state is :gone
-          or @directory.has_later_news(machine, stamp, began))
-    }
-  }
-
-  // An attempt is counted only if it was sent, for this sleep, after the one before had its time.
-  claim every machine, watch in @watchlist.watches {
-    watch.series.sent == 0
-      or ((old @watchlist).watches.get(machine) is some(before)
-        and before.duty.stamp == watch.duty.stamp
-        and (watch.series == before.series
-          or (watch.series.sent == before.series.sent + 1
-            and now >= before.series.due
-            and watch.series.start
-              == (if watch.series.sent == 1 { now } else { before.series.start })
-            and (watch.series.due == now + @policy.reply_wait
-              or watch.series.sent == @policy.wake_attempts)
-            and result.has(:send(:machine(machine), :wake(watch.reason))))))
-  }
-
-  // The last attempt can succeed too: a sleeper that it wakes has time to resume, and to answer.
-  claim every machine, watch in @watchlist.watches {
-    if watch.series.sent >= @policy.wake_attempts
-        and (old @watchlist).watches.get(machine)?.series != watch.series {
-      watch.series.due == now + (@policy.resume_time + @policy.reply_wait)
-    }
-  }
-
-  // It passes on each verdict that it remembers, to its successor and to a watcher that missed it.
-  claim if @handover is some(open) and @handover != old @handover {
-    every machine, marked_at in @directory.marked_gone_at {
-      open.offer.past_verdicts.has(PastVerdict { machine, marked_at })
-    }
-  }
-
-  claim if old @power is :awake and input is :packet(rival, :watching(duties)) {
-    @tells_of_verdicts(rival, duties, result)
-  }
-
-  // A watcher that's told of a verdict checks at once.
-  claim if input is :packet(_, :past_verdicts(verdicts)) {
-    every verdict in verdicts { @watchlist.has_heeded(verdict) }
-  }
+  claim Transition(old self, now, input, self, result).follows_watching_rules()
+  claim Transition(old self, now, input, self, result).follows_meeting_rules()
+  claim Transition(old self, now, input, self, result).follows_news_rules()
+  claim Transition(old self, now, input, self, result).follows_probing_rules()
+  claim Transition(old self, now, input, self, result).follows_verdict_rules()
 
   // The prover won't open this much code unless it's asked to.
   proof {

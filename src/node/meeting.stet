@@ -5,43 +5,24 @@ part of node
 // Where both machines watch a sleeper, the one that stays says so, in case the other hasn't heard.
 // A watcher that has missed a verdict is told of it.
 fn Node.hear_watcher(edit self, rival: MachineId, duties: [Duty]) -> List<Action> {
-  claim every machine, watch in (old @watchlist).watches {
-    @watchlist.watches.get(machine) == watch or @loses(watch.duty, rival, duties)
-  }
-
-  claim @keeps_only_what_it_wins(rival, duties)
+  claim @has_settled_with(old self, rival, duties)
   claim @watchlist.has_no_attempt_since(old @watchlist)
-  claim every _, watch in @watchlist.watches { (old @watchlist).holds(watch.duty) }
+  claim @is_not_put_off(old self, duties)
   claim @directory.has_only_learned(old @directory, duties)
   claim every machine, entry in (old @directory).entries {
     @directory.entries[machine].stamp >= entry.stamp
   }
 
-  claim result is [] | [:send(_, :watching(_) | :past_verdicts(_))]
-    or result is [:send(_, :watching(_)), :send(_, :past_verdicts(_))]
-
+  claim @answers_rival(rival, duties, result)
+  claim @tells_of_verdicts(rival, duties, result)
   claim if result is [:send(_, :watching(kept)), ..] {
     every duty in kept { @watchlist.holds(duty) }
   }
 
-  claim every theirs in duties {
-    if @watchlist.watches.get(theirs.machine) is some(watch) {
-      result is [:send(to, :watching(kept)), ..] and to == :machine(rival) and kept.has(watch.duty)
-    }
-  }
-
-  claim @tells_of_verdicts(rival, duties, result)
-  claim @is_not_put_off(old self, duties)
-
   for at, duty in duties {
-    invariant @is_not_put_off(old self, duties)
-    invariant every machine, watch in (old @watchlist).watches {
-      @watchlist.watches.get(machine) == watch or @loses(watch.duty, rival, duties[..at])
-    }
-
-    invariant @keeps_only_what_it_wins(rival, duties[..at])
+    invariant @has_settled_with(old self, rival, duties[..at])
     invariant @watchlist.has_no_attempt_since(old @watchlist)
-    invariant every _, watch in @watchlist.watches { (old @watchlist).holds(watch.duty) }
+    invariant @is_not_put_off(old self, duties)
     invariant @directory.has_only_learned(old @directory, duties)
 
     @learn(duty.machine, duty.stamp, :asleep(duty.note))
@@ -68,4 +49,38 @@ spec fn Node.keeps_only_what_it_wins(self, rival: MachineId, rival_duties: [Duty
       outranks(@id, watch.duty, rival, theirs)
     }
   }
+}
+
+spec fn Transition.follows_meeting_rules(self) -> Bool {
+  if @input is :packet(rival, :watching(duties)) {
+    @after.has_settled_with(@before, rival, duties)
+      and @after.answers_rival(rival, duties, @actions)
+  }
+}
+
+// Says whether it has kept just the sleepers for which it outranks `rival`, and has no new duty.
+spec fn Node.has_settled_with(self, before: Node, rival: MachineId, rival_duties: [Duty]) -> Bool {
+  @keeps_only_what_it_wins(rival, rival_duties)
+    and (every _, watch in @watchlist.watches { before.watchlist.holds(watch.duty) })
+    and every machine, watch in before.watchlist.watches {
+      @watchlist.watches.get(machine) == watch or @loses(watch.duty, rival, rival_duties)
+    }
+}
+
+// Says whether the actions name each shared sleeper that it has kept, and otherwise only verdicts.
+spec fn Node.answers_rival(
+  self,
+  rival: MachineId,
+  rival_duties: [Duty],
+  actions: [Action],
+) -> Bool {
+  (actions is [] | [:send(_, :watching(_) | :past_verdicts(_))]
+      or actions is [:send(_, :watching(_)), :send(_, :past_verdicts(_))])
+    and every theirs in rival_duties {
+      if @watchlist.watches.get(theirs.machine) is some(watch) {
+        actions is [:send(to, :watching(kept)), ..]
+          and to == :machine(rival)
+          and kept.has(watch.duty)
+      }
+    }
 }

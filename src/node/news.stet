@@ -79,3 +79,84 @@ spec fn Node.announces_every_sleeper(self, actions: [Action]) -> Bool {
         and every _, watch in @watchlist.watches { duties.has(watch.duty) }
     })
 }
+
+spec fn Transition.follows_news_rules(self) -> Bool {
+  @says_only_what_is_so()
+    and @announces_on_time()
+    and @answers_for_itself()
+    and @makes_nothing_up()
+    and @never_goes_back_to_older_news()
+    and @believes_a_machine_about_itself()
+    and @dates_a_word_by_its_arrival()
+}
+
+// That's as things stand at the end of the step.
+spec fn Transition.says_only_what_is_so(self) -> Bool {
+  every action in @actions {
+    if action is :send(_, message) { @after.may_say(message, @before) }
+  }
+}
+
+// It only puts off its next announcement by making one, and a tick makes it when its turn has come.
+spec fn Transition.announces_on_time(self) -> Bool {
+  announces = @after.announces_every_sleeper(@actions)
+  is_next = @before.power is :awake and @before.alarm() == @before.next_hello
+  (@after.next_hello == @before.next_hello
+      or (announces and @after.next_hello == @now + @after.policy.hello_every))
+    and if @input is :tick and is_next and @now >= @before.next_hello { announces }
+}
+
+// An awake machine answers each wake packet, and each probe for itself, under a new stamp.
+spec fn Transition.answers_for_itself(self) -> Bool {
+  if @before.power is :awake and @input is :packet(asker, message) {
+    if message is :wake(_) or message == :probe(@after.id) {
+      @after.stamp > @before.stamp
+        and (@actions == [:send(:machine(asker), :awake(@after.stamp))]
+          or @actions == [:send(:everyone, :awake(@after.stamp))])
+    }
+  }
+}
+
+// What it presumes of another machine is what it was told, unless it has just adopted that machine.
+// In particular, it marks one gone only if it has just said so, or has just been told so.
+spec fn Transition.makes_nothing_up(self) -> Bool {
+  @after.directory.entries.size == @before.directory.entries.size
+    and every machine, entry in @after.directory.entries {
+      entry == @before.directory.entries[machine]
+        or (@input is :packet(sender, message) and tells(sender, message, machine, entry))
+        or (machine == @after.id
+          and @after.has_new_awake_stamp(@before)
+          and entry == Entry { stamp: @after.stamp, state: :awake })
+        or (@input is :tick and @before.directory.adoption_entry(machine) == entry)
+        or @before.has_verdict_for(machine, entry, @input, @actions)
+    }
+}
+
+spec fn Transition.never_goes_back_to_older_news(self) -> Bool {
+  @after.stamp >= @before.stamp and every machine, earlier in @before.directory.entries {
+    @after.directory.entries.get(machine) is some(entry) and entry.stamp >= earlier.stamp
+  }
+}
+
+spec fn Transition.believes_a_machine_about_itself(self) -> Bool {
+  if @before.power is :awake and @input is :packet(sender, message) and sender != @after.id {
+    if message is :awake(stamp) | :goodnight(stamp, _) {
+      @before.directory.entries.get(sender) is some(earlier)
+        and @after.directory.entries.get(sender) is some(entry)
+        and (stamp <= earlier.stamp or tells(sender, message, sender, entry))
+    }
+  }
+}
+
+// A machine's own word is dated by its arrival, unless a later one came first. No other counts.
+spec fn Transition.dates_a_word_by_its_arrival(self) -> Bool {
+  known = @before.directory
+  @after.directory.heard_at.size == known.heard_at.size
+    and every machine, heard_at in @after.directory.heard_at {
+      is_heard = @before.power is :awake
+        and @input is :packet(sender, :awake(stamp) | :goodnight(stamp, _))
+        and sender == machine
+        and stamp >= known.entries[machine].stamp
+      heard_at == if is_heard { @now } else { known.heard_at[machine] }
+    }
+}

@@ -45,26 +45,9 @@ fn Node.accounts_for(self, machine: MachineId) -> Bool {
     and not @directory.is_earlier_note(machine, watch.duty.stamp, :asleep(watch.duty.note))
 }
 
-spec fn Node.may_probe(self, machine: MachineId) -> Bool {
-  if @watchlist.watches.get(machine) is some(watch) {
-    @directory.entries.get(machine) is some(entry) and entry.stamp > watch.duty.stamp
-  }
-}
-
 // Any news of a machine answers a probe for it, except an earlier note, which could hide its crash.
 fn Node.end_probe(edit self, machine: MachineId, stamp: Stamp, news: Presumed) {
   if not @directory.is_earlier_note(machine, stamp, news) { @probes.swap_remove(machine) }
-}
-
-// Says whether each neighbor of which it knew better than the duties is presumed and probed just as
-// it was `before`.
-spec fn Node.is_not_put_off(self, before: Node, duties: [Duty]) -> Bool {
-  every machine, entry in before.directory.entries {
-    if machine != @id and before.directory.knows_better(machine, duties) {
-      @directory.entries.get(machine) == entry
-        and @probes.get(machine) == before.probes.get(machine)
-    }
-  }
 }
 
 fn Node.answer_probe(edit self, prober: MachineId, target: MachineId) -> List<Action> {
@@ -118,4 +101,41 @@ fn Node.handle_silence(edit self, target: MachineId) -> List<Action> {
   @directory.record(target, duty.stamp, :asleep(note))
   @watch_over(duty)
   withdrawal + [:send(:everyone, :watching([duty]))]
+}
+
+spec fn Node.may_probe(self, machine: MachineId) -> Bool {
+  if @watchlist.watches.get(machine) is some(watch) {
+    @directory.entries.get(machine) is some(entry) and entry.stamp > watch.duty.stamp
+  }
+}
+
+// Says whether each neighbor of which it knew better than the duties is presumed and probed just as
+// it was `before`.
+spec fn Node.is_not_put_off(self, before: Node, duties: [Duty]) -> Bool {
+  every machine, entry in before.directory.entries {
+    if machine != @id and before.directory.knows_better(machine, duties) {
+      @directory.entries.get(machine) == entry
+        and @probes.get(machine) == before.probes.get(machine)
+    }
+  }
+}
+
+spec fn Transition.follows_probing_rules(self) -> Bool {
+  @answers_probes_for_sleepers() and @probes_past_earlier_notes()
+}
+
+spec fn Transition.answers_probes_for_sleepers(self) -> Bool {
+  if @input is :packet(prober, :probe(machine)) and machine != @after.id {
+    if @after.watchlist.watches.get(machine) is some(watch) {
+      @actions == [:send(:machine(prober), :watching([watch.duty]))]
+    }
+  }
+}
+
+// If it last heard that a machine was awake, an earlier note changes neither that nor its probes,
+// whether another watcher names it or hands it over.
+spec fn Transition.probes_past_earlier_notes(self) -> Bool {
+  if @input is :packet(_, :watching(duties) | :offer(Offer { duties, .. })) {
+    @after.is_not_put_off(@before, duties)
+  }
 }

@@ -90,3 +90,87 @@ spec fn Node.tells_of_verdicts(self, rival: MachineId, duties: [Duty], actions: 
     }
   }
 }
+
+spec fn Transition.follows_verdict_rules(self) -> Bool {
+  @gives_up_only_after_every_attempt()
+    and @counts_only_real_attempts()
+    and @gives_the_last_attempt_time()
+    and @takes_a_watchers_word()
+    and @passes_on_past_verdicts()
+    and @heeds_past_verdicts()
+}
+
+// It gives a verdict only when every wake attempt has been counted, and the last has had its time.
+spec fn Transition.gives_up_only_after_every_attempt(self) -> Bool {
+  every action in @actions {
+    if action is :send(_, :gone(machine, stamp, began)) {
+      @before.watchlist.watches.get(machine) is some(watch)
+        and watch.duty.stamp == stamp
+        and watch.series.sent >= @after.policy.wake_attempts
+        and @now >= watch.series.due
+        and began == watch.series.start
+        and (@after.directory.entries.get(machine)?.state == :gone
+          or @after.directory.has_later_news(machine, stamp, began))
+    }
+  }
+}
+
+// An attempt is counted only if it was sent, for this sleep, after the one before had its time.
+spec fn Transition.counts_only_real_attempts(self) -> Bool {
+  every machine, watch in @after.watchlist.watches {
+    series = watch.series
+    series.sent == 0
+      or (@before.watchlist.watches.get(machine) is some(earlier)
+        and earlier.duty.stamp == watch.duty.stamp
+        and (series == earlier.series
+          or (series.sent == earlier.series.sent + 1
+            and @now >= earlier.series.due
+            and series.start == (if series.sent == 1 { @now } else { earlier.series.start })
+            and (series.due == @now + @after.policy.reply_wait
+              or series.sent == @after.policy.wake_attempts)
+            and @actions.has(:send(:machine(machine), :wake(watch.reason))))))
+  }
+}
+
+// The last attempt can succeed too: a sleeper that it wakes has time to resume, and to answer.
+spec fn Transition.gives_the_last_attempt_time(self) -> Bool {
+  every machine, watch in @after.watchlist.watches {
+    if watch.series.sent >= @after.policy.wake_attempts
+        and @before.watchlist.watches.get(machine)?.series != watch.series {
+      watch.series.due == @now + (@after.policy.resume_time + @after.policy.reply_wait)
+    }
+  }
+}
+
+// It believes a verdict, unless it watches that machine too, or has news of it from after the wake
+// attempts began. Then it presumes what it did before.
+spec fn Transition.takes_a_watchers_word(self) -> Bool {
+  if @before.power is :awake and @input is :packet(_, :gone(machine, stamp, began)) {
+    if @before.believes_verdict(machine, stamp, began) {
+      @after.directory.entries.get(machine)?.state == :gone
+    } else {
+      @after.directory.entries.get(machine) == @before.directory.entries.get(machine)
+    }
+  }
+}
+
+// It passes on each verdict that it remembers, to its successor and to a watcher that missed it.
+spec fn Transition.passes_on_past_verdicts(self) -> Bool {
+  tells_successor = if @opened_offer() is some(open) {
+    every machine, marked_at in @after.directory.marked_gone_at {
+      open.offer.past_verdicts.has(PastVerdict { machine, marked_at })
+    }
+  }
+
+  tells_successor
+    and if @before.power is :awake and @input is :packet(rival, :watching(duties)) {
+      @after.tells_of_verdicts(rival, duties, @actions)
+    }
+}
+
+// A watcher that's told of a verdict checks at once.
+spec fn Transition.heeds_past_verdicts(self) -> Bool {
+  if @input is :packet(_, :past_verdicts(verdicts)) {
+    every verdict in verdicts { @after.watchlist.has_heeded(verdict) }
+  }
+}

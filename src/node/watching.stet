@@ -47,3 +47,55 @@ pub spec fn is_later_word(input: Input, duty: Duty) -> Bool {
     and message is :awake(stamp) | :goodnight(stamp, _)
     and stamp > duty.stamp
 }
+
+spec fn Transition.follows_watching_rules(self) -> Bool {
+  @alters_no_note()
+    and @lets_go_only_with_cause()
+    and @lets_go_of_one_that_answers()
+    and @answers_requests_for_sleepers()
+}
+
+// It keeps each sleeper's note just as it was offered, or as its directory had it at the adoption.
+spec fn Transition.alters_no_note(self) -> Bool {
+  every machine, watch in @after.watchlist.watches {
+    @before.watchlist.has_note_of(watch.duty)
+      or (@input is :packet(_, :offer(offer))
+        and describes(offer.duties, machine, entry_for(watch.duty)))
+      or (@input is :tick and @before.directory.adoption_entry(machine) == entry_for(watch.duty))
+  }
+}
+
+// While it stays awake, it lets go of a sleeper, or of its rank for one, only on that machine's own
+// later word, or if it's gone, or has a watcher that outranks this one.
+spec fn Transition.lets_go_only_with_cause(self) -> Bool {
+  if @after.power is :awake {
+    every _, watch in @before.watchlist.watches {
+      @after.watchlist.covers(watch.duty)
+        or is_later_word(@input, watch.duty)
+        or @actions.has(watch.verdict())
+        or (@input is :packet(rival, :watching(duties)) and @after.loses(watch.duty, rival, duties))
+    }
+  }
+}
+
+// A sleeper's answer ends the watch, and with it the wake attempts.
+spec fn Transition.lets_go_of_one_that_answers(self) -> Bool {
+  if @input is :packet(sender, :awake(stamp)) and sender != @after.id {
+    if @after.watchlist.watches.get(sender) is some(watch) { watch.duty.stamp >= stamp }
+  }
+}
+
+// A request for a sleeper is refused if its note lacks the service. Any other starts the wake
+// attempts at once, unless they have begun.
+spec fn Transition.answers_requests_for_sleepers(self) -> Bool {
+  if @input is :request(request) and request.machine != @after.id {
+    if @before.watchlist.watches.get(request.machine) is some(earlier) {
+      @after.watchlist.watches.get(request.machine) is some(watch)
+        and if earlier.duty.note is some(note) and not note.services.has(request.service) {
+          @actions == [:answer(:no_such_service)] and watch == earlier
+        } else {
+          @actions == [:answer(:waking)] and (watch.series.sent > 0 or watch.series.due <= @now)
+        }
+    }
+  }
+}
