@@ -1,3 +1,5 @@
+import ./messages { note_from }
+
 test "late news changes nothing" {
   var directory = Directory.new(2)
   directory.record(1, 5, :awake)
@@ -22,10 +24,6 @@ test "a watcher's word doesn't undo a verdict on the same sleep" {
   directory.record(1, 5, :gone)
   directory.record(1, 5, :asleep(none))
   expect directory.entries[1].state == :gone
-}
-
-fn note_from(left_at: Duration) -> Frozen<Note> {
-  Frozen.of(Note { services: [], left_at, wakes_at: none })
 }
 
 test "the latest verdict is kept until the machine says it's awake, or leaves a later note" {

@@ -143,7 +143,7 @@ test "no sleeper loses its watcher, and none is marked gone early" (
   _ = play(seed, machine_count, has_crashes)
 }
 
-test "these runs do reach sleeps and verdicts" {
+test "runs on a hostile network do reach sleeps and verdicts" {
   offices = List.filled_by(50, seed => play(seed, 4, false))
   expect offices.sum(office => office.sleep_count) > 200
   expect offices.sum(office => office.gone_count) > 20
@@ -151,7 +151,7 @@ test "these runs do reach sleeps and verdicts" {
 
 type ReserveSize = Int where 2 <= it <= 3
 
-test "the same holds with a reserve, which stays awake" (
+test "a reserve stays awake, no sleeper loses its watcher, and none is marked gone early" (
   seed: Int,
   machine_count: MachineCount,
   has_crashes: Bool,
@@ -160,12 +160,12 @@ test "the same holds with a reserve, which stays awake" (
   _ = play(seed, machine_count, has_crashes, keep_awake)
 }
 
-test "runs with a reserve do reach sleeps" {
+test "runs on a hostile network do reach sleeps with a reserve" {
   offices = List.filled_by(200, seed => play(seed, 3, false, keep_awake: 2))
   expect offices.sum(office => office.sleep_count) > 100
 }
 
-test "the same rules hold whenever sleep buttons are pressed" (
+test "no press leaves a sleeper unwatched or the reserve short, or hurries a verdict" (
   seed: Int,
   machine_count: MachineCount,
   has_crashes: Bool,
@@ -220,7 +220,7 @@ test "once the network is calm, each sleeper has exactly one watcher" (
   }
 }
 
-test "some of those runs do begin with a double watch" {
+test "some runs on a hostile network do leave a sleeper with two watchers" {
   offices = List.filled_by(300, seed => play(seed, 4, false))
   expect offices.count(office => office.nodes.any(each => office.watcher_count(each.id) > 1)) > 5
 }

@@ -56,7 +56,7 @@ test "a mistake in the scenario exits with 1" with scenarios {
   })
 }
 
-test "so does a mistake in a sleep line" with scenarios {
+test "a mistake in a sleep line exits with 1" with scenarios {
   with_tool(() => {
     expect run_command("-", input: "machine ann\nsleep ann weekends 17:00\n") == CommandResult {
       exit_code: 1,
@@ -65,7 +65,7 @@ test "so does a mistake in a sleep line" with scenarios {
   })
 }
 
-test "so does a scenario that's cut short in the middle of a time" with scenarios {
+test "a scenario that's cut short in the middle of a time exits with 1" with scenarios {
   with_tool(() => {
     expect run_command("-", input: "machine ann\nuse ann weekdays 09:00-17:3") == CommandResult {
       exit_code: 1,

@@ -1,5 +1,5 @@
 // Machine 0 is ann, 1 is bob and 2 is cy. Each test carries the packets by hand.
-import ./messages { Destination, WakeReason }
+import ./messages { Destination, WakeReason, note_from }
 import ./policy { Interval }
 
 fn machine(id: MachineId) -> Node { Node.new(id, 3, ["ssh"], Policy {}, seed: 1) }
@@ -571,10 +571,6 @@ test "a watcher whose button is pressed finishes its wake attempts first" {
   _ = bob.step(2h, :sleep_pressed)
   expect wakes_for_ann(bob.run_alone(2h, 2h + 34s)) == 9
   expect bob.offer_to(2, 2h + 34s) == []
-}
-
-fn note_from(left_at: Duration) -> Frozen<Note> {
-  Frozen.of(Note { services: [], left_at, wakes_at: none })
 }
 
 fn watching_ann(stamp: Stamp, note: Frozen<Note>?) -> Message {

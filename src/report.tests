@@ -847,7 +847,7 @@ test "all who hear a verdict presume the machine gone, whichever of them spoke t
   expect printed.contains("Marked gone: 1\n  day 1 10:05:59  m5  by m1  rightly\n")
 }
 
-test "they do so with a reserve too, as soon as they hear it" {
+test "with a reserve, all presume a machine gone as soon as they hear the verdict" {
   text = """
     delay 1ms
     set keep_awake 2
@@ -905,7 +905,7 @@ test "a machine that dies awake is soon marked gone, though a neighbor has its e
   expect verdict.starts_with("  day 1 01:0") and verdict.ends_with("  ann  by srv  rightly")
 }
 
-test "it's found as soon as if nobody had answered, even by one that has slept since" {
+test "an earlier note doesn't delay the verdict of a neighbor that knew better before it slept" {
   text = """
     delay 1ms
     set probe_every 50ms
@@ -945,7 +945,7 @@ test "it's found as soon as if nobody had answered, even by one that has slept s
     """
 }
 
-test "so it is by one that's handed the earlier note" {
+test "an earlier note doesn't delay the verdict of a neighbor that's handed it" {
   text = """
     delay 1ms
     set probe_every 50ms

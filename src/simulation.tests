@@ -11,6 +11,48 @@ fn clock(hour: Int, minute: Int) -> Text { "{hour}:{minute.zero_pad(2)}" }
 
 fn Outcome.powers(self) -> List<Power> { @nodes.map(each => each.power) }
 
+// The office from one event until the next, which may come at the same moment.
+pub data Snapshot {
+  start: Duration,
+  end: Duration,
+  nodes: [Node],
+  history: read History,
+  next_packet: (MachineId, Message)?,  // its sender and message, if the next event is its arrival
+}
+
+// Runs a scenario, and shows `look` the office before each event and after the last.
+pub fn replay(plan: Scenario, look: fn(Snapshot)) -> History {
+  var world = Simulation.new(plan)
+  loop {
+    next = world.agenda.next_before(plan.length)
+    end = next?.0 else plan.length
+    look(Snapshot {
+      start: world.now,
+      end,
+      nodes: world.office.nodes,
+      history: world.history,
+      next_packet: if next is some((_, :packet(sender, _, said))) { (sender, said) } else { none },
+    })
+
+    world.now = end
+    world.handle((next else break).1)
+  }
+
+  world.history.finish(plan.length)
+  take world.history
+}
+
+test "a replay shows the whole of a run, and has the same history" {
+  plan = scenario.parse("{server_and_desk}\nloss 20%\ndown server day 1 02:00 for 1h")
+  var shown_until = 0s
+  past = replay(plan, seen => {
+    expect seen.start == shown_until
+    shown_until = seen.end
+  })
+
+  expect shown_until == plan.length and past == run(plan).history
+}
+
 const server_and_desk = """
   machine server
   machine desk ssh
@@ -272,7 +314,10 @@ fn small_office(happenings: [Happening], seed: Int, loss: u8) -> Scenario {
   scenario.parse(lines.join("\n"))
 }
 
-test "with no loss and no crash, nothing goes wrong" (happenings: List<Happening>, seed: Int) {
+test "with no loss and no crash, every sleeper stays watched and every request is served" (
+  happenings: List<Happening>,
+  seed: Int,
+) {
   outcome = run(small_office(happenings.filter(each => each is not :down(_, _, _)), seed, 0))
   expect outcome.history.gaps == [] and outcome.history.verdicts == []
   expect outcome.clients.all(asker => asker.status is :served(_))
@@ -398,17 +443,14 @@ fn office_that_loses_one(count: Int, seed: Int, outage: Str) -> (Scenario, Machi
 // Returns the longest stretch in which anyone answered for `lost`, after it was marked gone and
 // while it was still down. That's none if it never was.
 fn longest_pretense(plan: Scenario, lost: MachineId) -> Duration? {
-  var world = Simulation.new(plan), longest: Duration? = none, stretch = 0s
-  while world.agenda.next_before(plan.length) is some((at, event)) {
-    record = world.history.records[lost]
-    if record.power is :crashed and world.history.verdicts.any(each => each.machine == lost) {
-      stretch = if record.watchers.is_empty() { 0s } else { stretch + (at - world.now) }
+  var longest: Duration? = none, stretch = 0s
+  _ = replay(plan, seen => {
+    record = seen.history.records[lost]
+    if record.power is :crashed and seen.history.verdicts.any(each => each.machine == lost) {
+      stretch = if record.watchers.is_empty() { 0s } else { stretch + (seen.end - seen.start) }
       longest = max(longest else 0s, stretch)
     }
-
-    world.now = at
-    world.handle(event)
-  }
+  })
 
   longest
 }
@@ -424,7 +466,7 @@ test "nobody answers for a machine that's gone for more than two minutes at a st
   expect (longest_pretense(plan, lost) else 0s) <= 2m
 }
 
-test "that holds in 300 small offices, most of which do reach a verdict" {
+test "nobody answers long for a machine that's gone in 300 small offices, and most do have one" {
   stretches = List.filled_by(300, seed => seed).filter_map(seed => {
     (plan, lost) = office_that_loses_one(3 + seed % 5, seed, "")
     longest_pretense(plan, lost)
@@ -461,7 +503,7 @@ test "an idle office soon settles at its reserve, which is the machines listed f
   for each in outcome.nodes { expect (each.power is :awake) == (each.id < keep_awake) }
 }
 
-test "loss only delays that, even if nearly every machine has to agree" {
+test "an idle office settles at its reserve despite loss, even if nearly all have to agree" {
   keep_awake = each(3, 11)
   machines = List.filled_by(12, id => "machine pc{id}").join("\n")
   outcome =
@@ -471,7 +513,7 @@ test "loss only delays that, even if nearly every machine has to agree" {
 
 // Two hours of short uses and requests, so that machines sleep through each other's news. Most of
 // what happens comes in bursts, often within the same second, and crashes favor the first listed.
-fn office_with_reserve(count: Int, keep_awake: Int, crashes: Int, seed: Int) -> Scenario {
+fn eventful_office(count: Int, keep_awake: Int, crashes: Int, seed: Int) -> Scenario {
   var rng = random.new(seed), lines = List.filled_by(count, id => "machine pc{id} ssh")
   lines += ["run 2h", "seed {seed}", "set keep_awake {keep_awake}"]
   for _ in 0..rng.below(2 * count) {
@@ -507,31 +549,27 @@ fn Phase.down(self) -> Int { @powers.count(power => power is :crashed) }
 
 // Looks at the machines themselves, whenever time moves on. The first phase is before the run.
 fn phases_of(plan: Scenario) -> (List<Phase>, History) {
-  var world = Simulation.new(plan)
   var phases: List<Phase> = [
     Phase { start: -1s, end: 0s, powers: plan.machines.map(_ => Power.awake) },
   ]
-  loop {
-    next = world.agenda.next_before(plan.length)
-    end = next?.0 else plan.length
-    if end > world.now {
-      powers = world.office.nodes.map(each => each.power)
-      if powers == phases[phases.size - 1].powers {
-        phases[phases.size - 1].end = end
-      } else {
-        phases.push(Phase { start: world.now, end, powers })
-      }
+
+  past = replay(plan, seen => {
+    if seen.end == seen.start { return }
+
+    powers = seen.nodes.map(each => each.power)
+    if powers == phases[phases.size - 1].powers {
+      phases[phases.size - 1].end = seen.end
+    } else {
+      phases.push(Phase { start: seen.start, end: seen.end, powers })
     }
+  })
 
-    world.now = end
-    world.handle((next else break).1)
-  }
-
-  world.history.finish(plan.length)
-  (phases, take world.history)
+  (phases, past)
 }
 
-// The ticket's words, done plainly.
+// A slow model of the short stretches. Each lasts while too few are awake, and names the last awake
+// machine to crash by its start, and the one that came up at its end. A tie goes to the first
+// listed.
 fn expected_stretches(phases: [Phase], reserve: Int) -> List<Stretch> {
   var stretches = List<Stretch>(), last_crash: MachineId? = none
   ids = List.filled_by(phases[0].powers.size, id => id)
@@ -592,7 +630,7 @@ fn check_refills(
   seed: Int,
   has_presses: Bool = false,
 ) -> Int {
-  plan = office_with_reserve(count, keep_awake, crashes, seed)
+  plan = eventful_office(count, keep_awake, crashes, seed)
   (phases, past) = phases_of(if has_presses { with_presses(plan) } else { plan })
   expect is_refilled_in_time(phases, min(keep_awake, count))
 
@@ -622,7 +660,7 @@ test "with no loss, the reserve is refilled in time, by one waking at most for e
   _ = check_refills(count, keep_awake, crashes, seed)
 }
 
-test "that holds in 300 small offices, many of which do need a waking" {
+test "the reserve is refilled in time in 300 small offices, many of which do need a waking" {
   wakings =
     List.filled_by(300, seed => check_refills(5 + seed % 5, 2 + seed % 3, 1 + seed % 7, seed))
   expect wakings.count(count => count > 0) > 100
@@ -635,14 +673,14 @@ test "whatever is lost, the stretches listed are just those in which the office 
   seed: Int,
   loss: u8,
 ) {
-  plan = Scenario { ..office_with_reserve(count, keep_awake, crashes, seed), loss: F64(loss % 101) }
+  plan = Scenario { ..eventful_office(count, keep_awake, crashes, seed), loss: F64(loss % 101) }
   (phases, past) = phases_of(plan)
   expect past.shortages.stretches == expected_stretches(phases, min(keep_awake, count))
 }
 
 test "with no crash, news that's lost wakes nobody for the reserve" {
   for seed in 0..200 {
-    past = run(Scenario { ..office_with_reserve(8, 2 + seed % 3, 0, seed), loss: 10.0 }).history
+    past = run(Scenario { ..eventful_office(8, 2 + seed % 3, 0, seed), loss: 10.0 }).history
     expect reserve_wakings(past) == 0 and past.shortages.stretches == []
   }
 }
@@ -672,7 +710,7 @@ test "a machine that's used as another crashes takes its place, and relieves nob
   expect past.records[0].slept == 0s and reserve_wakings(past) == 0
 }
 
-test "with a reserve too, nobody answers for a machine that's gone for more than two minutes" {
+test "with a reserve, nobody answers for a machine that's gone for more than two minutes" {
   for seed in 0..300 {
     (plan, lost) = office_that_loses_one(4 + seed % 5, seed, "")
     with_reserve = Scenario { ..plan, policy: Policy { keep_awake: 2 + seed % 2 } }
@@ -786,12 +824,12 @@ fn with_presses(take plan: Scenario) -> Scenario {
 
 type AnyReserve = Int where 1 <= it <= 4
 
-test "with no loss and no crash, presses make nothing go wrong" (
+test "with no loss and no crash, presses cost no watcher, no request and no needless waking" (
   count: OfficeSize,
   keep_awake: AnyReserve,
   seed: Int,
 ) {
-  outcome = run(with_presses(office_with_reserve(count, keep_awake, 0, seed)))
+  outcome = run(with_presses(eventful_office(count, keep_awake, 0, seed)))
   past = outcome.history
   expect past.gaps == [] and past.verdicts == [] and past.shortages.stretches == []
   expect outcome.clients.all(asker => asker.status is :served(_))
@@ -804,7 +842,7 @@ test "repeating presses, or changing their order, changes nothing" (
   crashes: CrashCount,
   seed: Int,
 ) {
-  var plan = with_presses(office_with_reserve(count, keep_awake, crashes, seed))
+  var plan = with_presses(eventful_office(count, keep_awake, crashes, seed))
   plan.loss = 10.0
   before = run(plan).history.records
   for edit machine in plan.machines {
@@ -823,7 +861,7 @@ test "presses don't delay a refill of the reserve, or add to its wakings" (
   _ = check_refills(count, keep_awake, crashes, seed, has_presses: true)
 }
 
-test "with presses too, nobody answers for a machine that's gone for more than two minutes" (
+test "with presses, nobody answers for a machine that's gone for more than two minutes" (
   count: OfficeSize,
   seed: Int,
 ) {
@@ -851,28 +889,25 @@ test "a verdict that crosses a restart and a press costs one check at most, and 
 // Whoever reaches or hears a verdict on a machine that's down mustn't presume it awake again, until
 // it has restarted. Returns how many times one of them had presumed it awake until the verdict.
 fn check_verdicts_are_believed(plan: Scenario) -> Int {
-  var world = Simulation.new(plan), told = Set<(MachineId, MachineId)>(), swayed = 0
-  while world.agenda.next_before(plan.length) is some((at, event)) {
-    if event is :packet(watcher, _, :gone(lost, _, _)) {
-      for hearer in world.office.nodes {
-        if hearer.power is :awake or hearer.id == watcher {
-          told.add((hearer.id, lost))
-          if world.presumes_awake(hearer.id, lost) { swayed += 1 }
-        }
+  var told = Set<(MachineId, MachineId)>(), swayed = 0
+  _ = replay(plan, seen => {
+    told.retain(((_, lost)) => seen.nodes[lost].power is :crashed)
+    for (hearer, lost) in told { expect not presumes_awake(seen.nodes[hearer], lost) }
+
+    some((watcher, :gone(lost, _, _))) = seen.next_packet else return
+    for hearer in seen.nodes {
+      if hearer.power is :awake or hearer.id == watcher {
+        told.add((hearer.id, lost))
+        if presumes_awake(hearer, lost) { swayed += 1 }
       }
     }
-
-    world.now = at
-    world.handle(event)
-    told.retain(((_, lost)) => world.office.nodes[lost].power is :crashed)
-    for (hearer, lost) in told { expect not world.presumes_awake(hearer, lost) }
-  }
+  })
 
   swayed
 }
 
-fn Simulation.presumes_awake(self, observer: MachineId, machine: MachineId) -> Bool {
-  @office.nodes[observer].directory.entries[machine].state is :awake
+fn presumes_awake(observer: Node, machine: MachineId) -> Bool {
+  observer.directory.entries[machine].state is :awake
 }
 
 test "with no loss, nobody who hears a verdict goes on presuming the missing machine awake" (
@@ -881,13 +916,13 @@ test "with no loss, nobody who hears a verdict goes on presuming the missing mac
   crashes: CrashCount,
   seed: Int,
 ) {
-  plan = with_presses(office_with_reserve(count, keep_awake, crashes, seed))
+  plan = with_presses(eventful_office(count, keep_awake, crashes, seed))
   _ = check_verdicts_are_believed(plan)
 }
 
-test "that holds in 300 small offices, in many of which a verdict does change a mind" {
+test "verdicts are believed in 300 small offices, in many of which one does change a mind" {
   swayed = List.filled_by(300, seed => {
-    var plan = office_with_reserve(4 + seed % 5, 1 + seed % 2, 1 + seed % 7, seed)
+    var plan = eventful_office(4 + seed % 5, 1 + seed % 2, 1 + seed % 7, seed)
     if seed % 3 > 0 { plan.policy.idle_after = 1h }  // More are then awake to hear it.
     check_verdicts_are_believed(plan)
   })
@@ -898,26 +933,24 @@ test "that holds in 300 small offices, in many of which a verdict does change a 
 // Returns the longest that any machine stayed awake without presuming gone a neighbor that was
 // down, and that had left no note since it was last heard to be awake.
 fn longest_oversight(plan: Scenario) -> Duration {
-  var world = Simulation.new(plan), since = Map<(MachineId, MachineId), Duration>(), longest = 0s
-  var next_look = 0s
-  while world.agenda.next_before(plan.length) is some((at, event)) {
-    world.now = at
-    world.handle(event)
-    if at < next_look { continue }
+  var since = Map<(MachineId, MachineId), Duration>(), longest = 0s, next_look = 0s
+  _ = replay(plan, seen => {
+    now = seen.start
+    if now < next_look { return }
 
-    next_look = at + 5s
-    for observer in world.office.nodes {
+    next_look = now + 5s
+    for observer in seen.nodes {
       for lost, entry in observer.directory.entries {
         if observer.power is :awake
-            and world.office.nodes[lost].power is :crashed
+            and seen.nodes[lost].power is :crashed
             and entry.state is :awake | :asleep(none) {
-          longest = max(longest, at - since.get_or_insert((observer.id, lost), at))
+          longest = max(longest, now - since.get_or_insert((observer.id, lost), now))
         } else {
           since.swap_remove((observer.id, lost))
         }
       }
     }
-  }
+  })
 
   longest
 }
@@ -950,7 +983,7 @@ test "with no loss, a machine that dies awake is soon marked gone by any neighbo
   expect longest_oversight(office_with_old_notes(count, keep_awake, seed)) <= 5m
 }
 
-test "that holds in 200 small offices" {
+test "in 200 small offices, a machine that dies awake is marked gone within five minutes" {
   waits =
     List.filled_by(200, seed => longest_oversight(office_with_old_notes(3 + seed % 4, 1, seed)))
   expect waits.count(wait => wait > 0s) > 150
@@ -960,29 +993,23 @@ test "that holds in 200 small offices" {
 // Looks at the machines themselves, whenever time moves on. The history has to list the start,
 // sleeper and end of each stretch with no awake watcher. Returns how many there were.
 fn check_unwatched_periods(plan: Scenario) -> Int {
-  var world = Simulation.new(plan), stretches = List<(Duration, MachineId, Duration)>()
-  loop {
-    next = world.agenda.next_before(plan.length)
-    end = next?.0 else plan.length
-    for id, sleeper in world.office.nodes {
-      if end == world.now or sleeper.power is not :asleep { continue }
-      if world.office.nodes.any(each => each.power is :awake and each.watchlist.watches.has(id)) {
+  var stretches = List<(Duration, MachineId, Duration)>()
+  past = replay(plan, seen => {
+    for id, sleeper in seen.nodes {
+      if seen.end == seen.start or sleeper.power is not :asleep { continue }
+      if seen.nodes.any(each => each.power is :awake and each.watchlist.watches.has(id)) {
         continue
       }
 
-      if stretches.find_last_where(each => each.1 == id and each.2 == world.now) is some(at) {
-        stretches[at].2 = end
+      if stretches.find_last_where(each => each.1 == id and each.2 == seen.start) is some(at) {
+        stretches[at].2 = seen.end
       } else {
-        stretches.push((world.now, id, end))
+        stretches.push((seen.start, id, seen.end))
       }
     }
+  })
 
-    world.now = end
-    world.handle((next else break).1)
-  }
-
-  world.history.finish(plan.length)
-  expect world.history.gaps.map(gap => (gap.start, gap.machine, gap.end)) == stretches
+  expect past.gaps.map(gap => (gap.start, gap.machine, gap.end)) == stretches
   stretches.size
 }
 
@@ -993,13 +1020,13 @@ test "whatever is lost, the periods listed are just those in which a sleeper was
   seed: Int,
   loss: u8,
 ) {
-  plan = with_presses(office_with_reserve(count, keep_awake, crashes, seed))
+  plan = with_presses(eventful_office(count, keep_awake, crashes, seed))
   _ = check_unwatched_periods(Scenario { ..plan, loss: F64(loss % 101) })
 }
 
-test "that holds in 300 small offices, most of which do have such a period" {
+test "just the unwatched periods are listed in 300 small offices, most of which do have one" {
   counts = List.filled_by(300, seed => {
-    check_unwatched_periods(office_with_reserve(3 + seed % 5, 1, 1 + seed % 12, seed))
+    check_unwatched_periods(eventful_office(3 + seed % 5, 1, 1 + seed % 12, seed))
   })
 
   expect counts.count(count => count > 0) > 150
