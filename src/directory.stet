@@ -128,10 +128,11 @@ pub spec fn Directory.adoption_entry(self, machine: MachineId) -> Entry? {
   }
 }
 
-// Says whether each entry is as it was `before`, or as one of the duties has it.
+// Says whether each entry is as it was `before`, or as one of the duties has it, and no older.
 pub spec fn Directory.has_only_learned(self, before: Directory, duties: [Duty]) -> Bool {
   @entries.size == before.entries.size and every machine, entry in @entries {
-    entry == before.entries[machine] or describes(duties, machine, entry)
+    earlier = before.entries[machine]
+    entry == earlier or (describes(duties, machine, entry) and entry.stamp >= earlier.stamp)
   }
 }
 

@@ -1,5 +1,8 @@
 // The rules that each machine follows. A node uses no clock and no network: `step` takes the time
 // and one input, and returns what to send.
+//
+// This file holds a machine's state, and passes each input to the part for its subject. A part has
+// its code first, and then what's proved of every step on that subject.
 part node/power, node/waiting, node/backers, node/handover, node/watching, node/meeting
 part node/news, node/probing, node/verdicts, node/reserve, node/pairs
 
@@ -112,7 +115,7 @@ pub fn Node.new(
   }
 }
 
-// One step of a machine. Each part ends with the rules that every step follows on its subject.
+// One step of a machine, as the claims see it.
 spec data Transition {
   before: Node,
   now: Duration,
@@ -121,7 +124,7 @@ spec data Transition {
   actions: List<Action>,
 }
 
-spec fn Transition.new(
+spec fn transition(
   before: Node,
   now: Duration,
   input: Input,
@@ -131,27 +134,24 @@ spec fn Transition.new(
   Transition { before, now, input, after, actions }
 }
 
+// `step`'s largest branches claim this too, since it's much quicker to prove a piece at a time.
+spec fn Transition.follows_the_rules(self) -> Bool {
+  @follows_power_rules()
+    and @follows_waiting_rules()
+    and @follows_backer_rules()
+    and @follows_handover_rules()
+    and @follows_watching_rules()
+    and @follows_meeting_rules()
+    and @follows_news_rules()
+    and @follows_probing_rules()
+    and @follows_verdict_rules()
+}
+
 pub fn Node.step(edit self, now: Duration, input: Input) -> List<Action> {
   claim @id == old @id and @policy == old @policy and @services == old @services
   claim @expected_use == if input is :user_left(back) { back } else { old @expected_use }
   claim @is_in_use == (input is :user_arrived or (old @is_in_use and input is not :user_left(_)))
-
-  claim Transition(old self, now, input, self, result).follows_power_rules()
-  claim Transition(old self, now, input, self, result).follows_waiting_rules()
-  claim Transition(old self, now, input, self, result).follows_backer_rules()
-  claim Transition(old self, now, input, self, result).follows_handover_rules()
-  claim Transition(old self, now, input, self, result).follows_watching_rules()
-  claim Transition(old self, now, input, self, result).follows_meeting_rules()
-  claim Transition(old self, now, input, self, result).follows_news_rules()
-  claim Transition(old self, now, input, self, result).follows_probing_rules()
-  claim Transition(old self, now, input, self, result).follows_verdict_rules()
-
-  // The prover won't open this much code unless it's asked to.
-  proof {
-    unfold Node.tick
-    unfold Node.consider_offer
-    unfold Node.try_probing
-  }
+  claim transition(old self, now, input, self, result).follows_the_rules()
 
   match input {
     :tick => @tick(now)
@@ -192,6 +192,7 @@ pub fn Node.step(edit self, now: Duration, input: Input) -> List<Action> {
 
 fn Node.receive(edit self, now: Duration, sender: MachineId, message: Message) -> List<Action> {
   proved require @power is :awake
+  claim transition(old self, now, :packet(sender, message), self, result).follows_the_rules()
 
   match message {
     :awake(stamp) => @hear_from(now, sender, stamp, :awake)
@@ -278,6 +279,11 @@ pub fn Node.alarm(self) -> Duration? {
 }
 
 fn Node.tick(edit self, now: Duration) -> List<Action> {
+  claim transition(old self, now, :tick, self, result).follows_the_rules()
+
+  // The prover won't open this much code unless it's asked to.
+  proof unfold Node.try_probing
+
   next = @next_task() else return []
   if now < next.at { return [] }
 

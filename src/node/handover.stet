@@ -23,17 +23,9 @@ fn Node.withdraw_offer(edit self) -> List<Action> {
 
 fn Node.consider_offer(edit self, now: Duration, sender: MachineId, offer: Offer) -> List<Action> {
   proved require @power is :awake
-  claim @watchlist.has_no_attempt_since(old @watchlist)
-  claim @stamp >= old @stamp and (@handover is none or @handover == old @handover)
-  claim every action in result {
-    action is :send(_, message)
-      and @may_say(message, old self)
-      and message is not :willing(_) | :gone(_, _, _)
-  }
-
-  claim result.is_empty() or every duty in offer.duties { @has_inherited(duty) }
-  claim every _, watch in (old @watchlist).watches { @watchlist.covers(watch.duty) }
   claim @is_not_put_off(old self, offer.duties)
+  claim result.is_empty() or every duty in offer.duties { @has_inherited(duty) }
+  claim transition(old self, now, :packet(sender, :offer(offer)), self, result).follows_the_rules()
 
   is_withdrawn = @directory.is_stale(sender, offer.stamp)
   if is_withdrawn or not @would_relieve(sender, now) { return [] }
@@ -42,6 +34,7 @@ fn Node.consider_offer(edit self, now: Duration, sender: MachineId, offer: Offer
   for at, duty in offer.duties {
     invariant @watchlist.has_no_attempt_since(old @watchlist)
     invariant every _, watch in (old @watchlist).watches { @watchlist.covers(watch.duty) }
+    invariant @is_not_put_off(old self, offer.duties)
     invariant @directory.has_only_learned(old @directory, offer.duties)
     invariant every machine, watch in @watchlist.watches {
       (old @watchlist).has_note_of(watch.duty)

@@ -9,10 +9,6 @@ fn Node.hear_watcher(edit self, rival: MachineId, duties: [Duty]) -> List<Action
   claim @watchlist.has_no_attempt_since(old @watchlist)
   claim @is_not_put_off(old self, duties)
   claim @directory.has_only_learned(old @directory, duties)
-  claim every machine, entry in (old @directory).entries {
-    @directory.entries[machine].stamp >= entry.stamp
-  }
-
   claim @answers_rival(rival, duties, result)
   claim @tells_of_verdicts(rival, duties, result)
   claim if result is [:send(_, :watching(kept)), ..] {

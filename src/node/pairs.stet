@@ -70,12 +70,21 @@ pub fn two_drowsy_machines_agree(take first: Node, take second: Node, now: Durat
     first.step(now, :packet(second.id, :willing(first.place))) else return false
   [:send(_, :offer(from_second))] =
     second.step(now, :packet(first.id, :willing(second.place))) else return false
+  prove first.should_stay_up_for(second.id, now) == (first.id < second.id)
+  prove second.should_stay_up_for(first.id, now) == (second.id < first.id)
+  prove not first.directory.is_stale(second.id, from_second.stamp)
+  prove not second.directory.is_stale(first.id, from_first.stamp)
+  prove first.handover is some(open) and open.successor == second.id and open.offer == from_first
+  prove second.handover is some(open) and open.successor == first.id and open.offer == from_second
   to_first = second.step(now, :packet(first.id, :offer(from_first)))
   to_second = first.step(now, :packet(second.id, :offer(from_second)))
 
   // Only the machine that's listed first accepts.
   prove to_first.has(:send(:machine(first.id), :accepted(from_first.stamp)))
     == (second.id < first.id)
+  prove to_second.has(:send(:machine(second.id), :accepted(from_second.stamp)))
+    == (first.id < second.id)
+  prove first.power is :awake and second.power is :awake
 
   if to_first.has(:send(:machine(first.id), :accepted(from_first.stamp))) {
     _ = first.step(now, :packet(second.id, :accepted(from_first.stamp)))
