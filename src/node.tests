@@ -1,7 +1,5 @@
 // Helpers for the tests of each part, in src/node/. Machine 0 is ann, 1 is bob and 2 is cy. Each
 // test carries the packets by hand.
-import ./messages { Destination, WakeReason, note_from }
-import ./policy { Interval }
 
 fn machine(id: MachineId) -> Node { Node.new(id, 3, ["ssh"], Policy {}, seed: 1) }
 

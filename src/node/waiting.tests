@@ -1,3 +1,5 @@
+import ../policy { Interval }
+
 test "a steady run of unanswered probes doesn't keep a machine up" {
   var ann = Node.new(0, 10, [], Policy { probe_every: 1s }, seed: 1)
   _ = ann.run_alone(0s, 10m)
@@ -11,8 +13,8 @@ test "a steady run of unanswered probes doesn't keep a machine up" {
 test "only a waking for a request waits for reply_wait, if that's longer, and a press ends it" (
   earlier: WakeReason,
   reason: WakeReason,
-  linger: policy.Interval,
-  reply_wait: policy.Interval,
+  linger: Interval,
+  reply_wait: Interval,
   is_pressed: Bool,
 ) {
   policy = Policy { linger: min(linger, 5h), reply_wait: min(reply_wait, 5h), probe_every: 100h }
