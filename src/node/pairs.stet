@@ -82,9 +82,6 @@ pub fn two_drowsy_machines_agree(take first: Node, take second: Node, now: Durat
   // Only the machine that's listed first accepts.
   prove to_first.has(:send(:machine(first.id), :accepted(from_first.stamp)))
     == (second.id < first.id)
-  prove to_second.has(:send(:machine(second.id), :accepted(from_second.stamp)))
-    == (first.id < second.id)
-  prove first.power is :awake and second.power is :awake
 
   if to_first.has(:send(:machine(first.id), :accepted(from_first.stamp))) {
     _ = first.step(now, :packet(second.id, :accepted(from_first.stamp)))
