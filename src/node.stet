@@ -242,8 +242,9 @@ fn Node.next_task(self) -> Alarm? {
 
   var next = Alarm { at: @next_hello, task: :hello }
   next = sooner(next, Alarm { at: @next_probe_round, task: :probe_round })
-  can_ever_sleep = not @policy.reserves_whole_office(@directory.entries.size)
-  if can_ever_sleep and not @is_in_use and not @has_series_to_finish() {
+  if not @is_in_use
+      and not @has_series_to_finish()
+      and not @policy.reserves_whole_office(@directory.entries.size) {
     next = sooner(next, Alarm { at: max(@drowsy_at, @next_seek), task: :seek })
   }
 
