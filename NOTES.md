@@ -73,7 +73,8 @@ README.md explains the words that are used here. There is no open question about
 - While more than the reserve are awake, a drowsy machine's agreements add up over its tries. So it
   may sleep just after a backer has crashed, and a short stretch then starts at that sleep.
 - A machine that counts too few awake, though none that it counted has fallen silent, wakes nobody
-  for the reserve until a full series of roll calls has failed. That's as long as a series of probes.
+  for the reserve until a full series of roll calls has failed. That's as long as a series of
+  probes.
 - A replacement is picked by what its picker knows, so one that slept through a verdict may try that
   machine again. If there are too few sleepers, those that are marked gone are probed in every
   round, and one that has come back is woken as "thought gone".

@@ -163,3 +163,12 @@ test "requests are listed by their time, up to the end that the last run line gi
 
     """
 }
+
+const readme: [u8] = embed "../README.md"
+const small_example: [u8] = embed "../examples/small.txt"
+
+test "README.md shows the small example, and the report that it gives" {
+  text = small_example.utf8_lossy()
+  expect readme.contains("```text\n{text}```")
+  expect readme.contains("```text\n{report_of(text)}```")
+}
