@@ -5,8 +5,8 @@ import ../messages { MachineId }
 import ../scenario { Scenario }
 import ../simulation { replay, run }
 import ./offices {
-  AnyReserve, CrashCount, Happening, Hours, OfficeSize, eventful_office, server_and_desk,
-  small_office, with_presses,
+  AnyReserve, CrashCount, Happening, OfficeSize, eventful_office, server_and_desk, small_office,
+  with_presses,
 }
 import ./runs { play, report_of }
 

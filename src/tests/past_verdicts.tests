@@ -4,7 +4,7 @@ import ../messages { MachineId }
 import ../policy { Policy }
 import ../scenario { Scenario }
 import ../simulation { replay, run }
-import ./offices { Hours, OfficeSize, clock, server_and_desk, with_presses }
+import ./offices { OfficeSize, clock, server_and_desk, with_presses }
 import ./runs { play, report_of }
 
 test "a machine that slept through a verdict presumes what it did before" {

@@ -1,7 +1,7 @@
 // Waking sleepers to refill a reserve that a crash has left short.
 import ../scenario { Scenario }
 import ../simulation { run }
-import ./offices { CrashCount, Hours, OfficeSize, ReserveSize, eventful_office, with_presses }
+import ./offices { CrashCount, OfficeSize, ReserveSize, eventful_office, with_presses }
 import ./runs { Phase, phases_of, play, report_of, reserve_wakings }
 
 test "a sleeper is woken only for the crash that leaves too few" {

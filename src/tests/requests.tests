@@ -1,6 +1,6 @@
 // Clients that ask for a machine's services, and the wakings that they cause.
 import ../client { Client }
-import ./offices { Hours, Seconds, server_and_desk }
+import ./offices { Seconds, server_and_desk }
 import ./runs { play, report_of }
 
 fn ask(service: Str, time: Str, more: Str = "") -> Client {

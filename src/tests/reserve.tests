@@ -2,7 +2,7 @@
 import ../messages { MachineId }
 import ../scenario { Scenario }
 import ../shortages { Relief, Stretch }
-import ./offices { CrashCount, Hours, OfficeSize, ReserveSize, eventful_office }
+import ./offices { CrashCount, OfficeSize, ReserveSize, eventful_office }
 import ./runs { Phase, phases_of, play, report_of, reserve_wakings }
 
 test "an idle office soon settles at its reserve, which is the machines listed first" {

@@ -3,7 +3,7 @@ import ../messages { MachineId }
 import ../scenario
 import ../simulation { run }
 import ./offices {
-  AnyReserve, CrashCount, Hours, OfficeSize, eventful_office, server_and_desk, with_presses,
+  AnyReserve, CrashCount, OfficeSize, eventful_office, server_and_desk, with_presses,
 }
 import ./runs { phases_of, play, report_of }
 

@@ -1,6 +1,6 @@
 // When machines sleep, and the hours that it gains.
 import ../simulation { run }
-import ./offices { Happening, Hours, server_and_desk, small_office }
+import ./offices { Happening, server_and_desk, small_office }
 import ./runs { play, report_of }
 
 test "a desk sleeps whenever it has been idle for ten minutes" {

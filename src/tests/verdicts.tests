@@ -5,8 +5,8 @@ import ../node { Node }
 import ../scenario { Scenario }
 import ../simulation { replay, run }
 import ./offices {
-  AnyReserve, CrashCount, Happening, Hours, OfficeSize, Seconds, clock, eventful_office,
-  server_and_desk, small_office, with_presses,
+  AnyReserve, CrashCount, Happening, OfficeSize, Seconds, clock, eventful_office, server_and_desk,
+  small_office, with_presses,
 }
 import ./runs { play, report_of }
 
